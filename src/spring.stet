@@ -1,0 +1,123 @@
+// The underground spring, and how its water divides among the vents.
+//
+// Water is counted in whole drops, so that the flows add up exactly. Each drop takes the way that
+// needs the least pressure. A way needs more the narrower it is, and the more it already carries.
+import random
+
+pub const supply = 36
+pub const vent_count = 6
+pub const max_width = 15
+const min_starting_width = 10
+
+pub type Vent = Int where 0 <= it < vent_count
+pub type Width = Int where 0 <= it <= max_width  // A vent of width 0 is sealed.
+pub type Flow = Int where 0 <= it <= supply
+pub type Widths = [Width; vent_count]
+
+// A fork is a pipe that divides in two.
+pub type Channel = vent(Vent) | fork(Channel, Channel)
+
+// Every width divides this, so no resistance is rounded.
+const unit_resistance = 360_360
+
+// The pipes hold the water back too, which is why a stone helps the nearest vents the most.
+const pipe_resistance = unit_resistance / 30
+
+pub type Spring {
+  pub readonly channel: Channel,
+  pub readonly widths: Widths,
+  pub readonly flows: [Int; vent_count],
+}
+
+pub fn Spring.new(channel: Channel, widths: Widths) -> Spring {
+  require widths.any(width => width > 0)
+
+  var flows = [0; vent_count]
+  pour(channel, widths, supply, edit flows)
+  Spring { channel, widths, flows }
+}
+
+// Lays out a spring for a new game, with its vents in order from one side to the other.
+pub fn Spring.random(edit rng: random.Rng) -> Spring {
+  channel = random_channel(edit rng, 0, vent_count)
+  var widths: Widths = [max_width; vent_count]
+  for edit width in widths { width = rng.between(min_starting_width, max_width) }
+  Spring(channel, widths)
+}
+
+fn random_channel(edit rng: random.Rng, first: Int, end: Int) -> Channel {
+  require 0 <= first < end <= vent_count
+
+  if end - first == 1 { return :vent(first) }
+
+  // A vent that had one side of a large fork to itself would be too strong for any grain.
+  fewest = if end - first >= 4 { 2 } else { 1 }
+  middle = rng.between(first + fewest, end - fewest)
+  left = random_channel(edit rng, first, middle)
+  :fork(left, random_channel(edit rng, middle, end))
+}
+
+pub fn Spring.is_open(self, vent: Vent) -> Bool { @widths[vent] > 0 }
+
+// Returns the spring with a stone of this size in the vent. Returns none if the stone would seal
+// the last open vent.
+pub fn Spring.narrowed(self, vent: Vent, stone: Size) -> Spring? {
+  var widths = @widths
+  widths[vent] = max(widths[vent] - stone, 0)
+  if widths.any(width => width > 0) { Spring(@channel, widths) } else { none }
+}
+
+// Sends this many drops down the channel, and adds them to the flows of the vents that they reach.
+fn pour(channel: Channel, widths: Widths, drops: Flow, edit flows: [Int; vent_count]) {
+  match channel {
+    :vent(vent) => flows[vent] += drops
+    :fork(left, right) => {
+      to_left = left_share(pressures(left, widths), pressures(right, widths), drops)
+      pour(left, widths, to_left, edit flows)
+      pour(right, widths, drops - to_left, edit flows)
+    }
+  }
+}
+
+// Returns the pressure that the channel needs for its first drop, its second, and so on up to the
+// whole supply. The list is empty if all of the channel's vents are sealed.
+fn pressures(channel: Channel, widths: Widths) -> List<Int> {
+  match channel {
+    :vent(vent) if widths[vent] == 0 => []
+    :vent(vent) => List.filled_by(supply, drop => push(drop, unit_resistance / widths[vent]))
+    :fork(left, right) => fork_pressures(pressures(left, widths), pressures(right, widths))
+  }
+}
+
+fn fork_pressures(left: [Int], right: [Int]) -> List<Int> {
+  if left.is_empty() and right.is_empty() { return [] }
+
+  var needed = List<Int>(), to_left = 0
+  for drop in 0..supply {
+    to_right = drop - to_left
+    is_left = goes_left(left, right, to_left, to_right)
+    needed.push(push(drop, pipe_resistance) + if is_left { left[to_left] } else { right[to_right] })
+    if is_left { to_left += 1 }
+  }
+
+  needed
+}
+
+// Returns how many of a fork's drops go left, given the pressures of its two sides.
+fn left_share(left: [Int], right: [Int], drops: Flow) -> Flow {
+  var to_left = 0
+  for drop in 0..drops {
+    if goes_left(left, right, to_left, drop - to_left) { to_left += 1 }
+  }
+
+  to_left
+}
+
+// Whether the next drop goes left, after these many have gone each way. A tie goes left.
+fn goes_left(left: [Int], right: [Int], to_left: Int, to_right: Int) -> Bool {
+  to_left < left.size and (to_right >= right.size or left[to_left] <= right[to_right])
+}
+
+// The pressure that pushes one more drop through a resistance. Measuring it at the middle of the
+// drop keeps the rounding from favoring wide vents.
+fn push(earlier_drops: Int, resistance: Int) -> Int { (2 * earlier_drops + 1) * resistance }
