@@ -28,9 +28,40 @@ pub type Spring {
   pub readonly widths: Widths,
   pub readonly flows: [Int; vent_count],
 }
+  // The flows from all vents add up to the supply.
+  claim @flows.sum() == supply
+  claim every vent in 0..vent_count { @flows[vent] >= 0 }
+
+  // Some vent is open, and a sealed one gives no water.
+  claim any vent in 0..vent_count { @widths[vent] > 0 }
+  claim every vent in 0..vent_count {
+    if @widths[vent] == 0 { @flows[vent] == 0 }
+  }
+
+  claim every vent in 0..vent_count { feeds(@channel, vent) }
+
+pub spec fn feeds(channel: Channel, vent: Int) -> Bool {
+  match channel {
+    :vent(own) => own == vent
+    :fork(left, right) => feeds(left, vent) or feeds(right, vent)
+  }
+}
+
+spec fn has_outlet(channel: Channel, widths: Widths) -> Bool {
+  claim every vent in 0..vent_count {
+    if feeds(channel, vent) and widths[vent] > 0 { result }
+  }
+
+  match channel {
+    :vent(vent) => widths[vent] > 0
+    :fork(left, right) => has_outlet(left, widths) or has_outlet(right, widths)
+  }
+}
 
 pub fn Spring.new(channel: Channel, widths: Widths) -> Spring {
   require widths.any(width => width > 0)
+  proved require every vent in 0..vent_count { feeds(channel, vent) }
+  claim result.channel == channel and result.widths == widths
 
   var flows = [0; vent_count]
   pour(channel, widths, supply, edit flows)
@@ -47,6 +78,7 @@ pub fn Spring.random(edit rng: random.Rng) -> Spring {
 
 fn random_channel(edit rng: random.Rng, first: Int, end: Int) -> Channel {
   require 0 <= first < end <= vent_count
+  claim every vent in first..end { feeds(result, vent) }
 
   if end - first == 1 { return :vent(first) }
 
@@ -59,9 +91,21 @@ fn random_channel(edit rng: random.Rng, first: Int, end: Int) -> Channel {
 
 pub fn Spring.is_open(self, vent: Vent) -> Bool { @widths[vent] > 0 }
 
+pub spec fn Spring.is_only_opening(self, vent: Int) -> Bool {
+  every other in 0..vent_count { other == vent or @widths[other] == 0 }
+}
+
 // Returns the spring with a stone of this size in the vent. Returns none if the stone would seal
 // the last open vent.
 pub fn Spring.narrowed(self, vent: Vent, stone: Size) -> Spring? {
+  // A stone is refused exactly when it would leave no vent open.
+  claim (result is none) == (stone >= @widths[vent] and @is_only_opening(vent))
+  claim if result is some(after) {
+    after.channel == @channel
+      and after.widths[vent] == max(@widths[vent] - stone, 0)
+      and every other in 0..vent_count { other == vent or after.widths[other] == @widths[other] }
+  }
+
   var widths = @widths
   widths[vent] = max(widths[vent] - stone, 0)
   if widths.any(width => width > 0) { Spring(@channel, widths) } else { none }
@@ -69,6 +113,13 @@ pub fn Spring.narrowed(self, vent: Vent, stone: Size) -> Spring? {
 
 // Sends this many drops down the channel, and adds them to the flows of the vents that they reach.
 fn pour(channel: Channel, widths: Widths, drops: Flow, edit flows: [Int; vent_count]) {
+  proved require drops == 0 or has_outlet(channel, widths)
+  claim flows.sum() == (old flows).sum() + drops
+  claim every vent in 0..vent_count { flows[vent] >= (old flows)[vent] }
+  claim every vent in 0..vent_count {
+    if widths[vent] == 0 { flows[vent] == (old flows)[vent] }
+  }
+
   match channel {
     :vent(vent) => flows[vent] += drops
     :fork(left, right) => {
@@ -82,6 +133,8 @@ fn pour(channel: Channel, widths: Widths, drops: Flow, edit flows: [Int; vent_co
 // Returns the pressure that the channel needs for its first drop, its second, and so on up to the
 // whole supply. The list is empty if all of the channel's vents are sealed.
 fn pressures(channel: Channel, widths: Widths) -> List<Int> {
+  claim result.size == if has_outlet(channel, widths) { supply } else { 0 }
+
   match channel {
     :vent(vent) if widths[vent] == 0 => []
     :vent(vent) => List.filled_by(supply, drop => push(drop, unit_resistance / widths[vent]))
@@ -105,6 +158,9 @@ fn fork_pressures(left: [Int], right: [Int]) -> List<Int> {
 
 // Returns how many of a fork's drops go left, given the pressures of its two sides.
 fn left_share(left: [Int], right: [Int], drops: Flow) -> Flow {
+  proved require drops <= left.size + right.size
+  claim result <= left.size and 0 <= drops - result <= right.size
+
   var to_left = 0
   for drop in 0..drops {
     if goes_left(left, right, to_left, drop - to_left) { to_left += 1 }
