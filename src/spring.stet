@@ -4,6 +4,8 @@
 // needs the least pressure. A way needs more the narrower it is, and the more it already carries.
 import random
 
+part proofs/spring
+
 pub const supply = 36
 pub const vent_count = 6
 pub const max_width = 15
@@ -39,6 +41,9 @@ pub type Spring {
   }
 
   claim every vent in 0..vent_count { feeds(@channel, vent) }
+
+  // The flows depend on the widths alone, and not on the order in which the stones were placed.
+  claim every vent in 0..vent_count { @flows[vent] == delivered(@channel, @widths, supply, vent) }
 
 pub spec fn feeds(channel: Channel, vent: Int) -> Bool {
   match channel {
@@ -106,15 +111,28 @@ pub fn Spring.narrowed(self, vent: Vent, stone: Size) -> Spring? {
       and every other in 0..vent_count { other == vent or after.widths[other] == @widths[other] }
   }
 
+  // Narrowing a vent never weakens another one, and never strengthens the vent itself.
+  claim if result is some(after) {
+    after.flows[vent] <= @flows[vent]
+      and every other in 0..vent_count { other == vent or after.flows[other] >= @flows[other] }
+  }
+
   var widths = @widths
   widths[vent] = max(widths[vent] - stone, 0)
-  if widths.any(width => width > 0) { Spring(@channel, widths) } else { none }
+  if widths.all(width => width == 0) { return none }
+
+  proof untouched_vents_never_weaken(@channel, @widths, widths)
+  Spring(@channel, widths)
 }
 
 // Sends this many drops down the channel, and adds them to the flows of the vents that they reach.
 fn pour(channel: Channel, widths: Widths, drops: Flow, edit flows: [Int; vent_count]) {
   proved require drops == 0 or has_outlet(channel, widths)
   claim flows.sum() == (old flows).sum() + drops
+  claim every vent in 0..vent_count {
+    flows[vent] == (old flows)[vent] + delivered(channel, widths, drops, vent)
+  }
+
   claim every vent in 0..vent_count { flows[vent] >= (old flows)[vent] }
   claim every vent in 0..vent_count {
     if widths[vent] == 0 { flows[vent] == (old flows)[vent] }
@@ -133,7 +151,7 @@ fn pour(channel: Channel, widths: Widths, drops: Flow, edit flows: [Int; vent_co
 // Returns the pressure that the channel needs for its first drop, its second, and so on up to the
 // whole supply. The list is empty if all of the channel's vents are sealed.
 fn pressures(channel: Channel, widths: Widths) -> List<Int> {
-  claim result.size == if has_outlet(channel, widths) { supply } else { 0 }
+  claim result == queue(channel, widths)
 
   match channel {
     :vent(vent) if widths[vent] == 0 => []
@@ -143,10 +161,15 @@ fn pressures(channel: Channel, widths: Widths) -> List<Int> {
 }
 
 fn fork_pressures(left: [Int], right: [Int]) -> List<Int> {
+  claim result == fork_queue(left, right)
+
   if left.is_empty() and right.is_empty() { return [] }
 
   var needed = List<Int>(), to_left = 0
   for drop in 0..supply {
+    invariant to_left == sent_left(left, right, drop)
+    invariant needed == fork_queue(left, right)[..drop]
+
     to_right = drop - to_left
     is_left = goes_left(left, right, to_left, to_right)
     needed.push(push(drop, pipe_resistance) + if is_left { left[to_left] } else { right[to_right] })
@@ -158,8 +181,7 @@ fn fork_pressures(left: [Int], right: [Int]) -> List<Int> {
 
 // Returns how many of a fork's drops go left, given the pressures of its two sides.
 fn left_share(left: [Int], right: [Int], drops: Flow) -> Flow {
-  proved require drops <= left.size + right.size
-  claim result <= left.size and 0 <= drops - result <= right.size
+  claim result == sent_left(left, right, drops)
 
   var to_left = 0
   for drop in 0..drops {
