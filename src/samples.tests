@@ -1,5 +1,6 @@
 // Values that the tests of several modules share.
-import ./spring { Channel, Spring, Widths }
+import ./pool { Pips, Placement }
+import ./spring { Channel, Spring, Vent, Widths }
 
 fn pair(first: Int) -> Channel { :fork(:vent(first), :vent(first + 1)) }
 
@@ -7,3 +8,6 @@ fn pair(first: Int) -> Channel { :fork(:vent(first), :vent(first + 1)) }
 pub fn three_pairs(widths: Widths = [12; 6]) -> Spring {
   Spring(:fork(pair(0), :fork(pair(2), pair(4))), widths)
 }
+
+pub fn grain(pips: Pips, vent: Vent) -> Placement { Placement { role: :grain, pips, vent } }
+pub fn stone(pips: Pips, vent: Vent) -> Placement { Placement { role: :stone, pips, vent } }
