@@ -39,11 +39,19 @@ pub fn Pool.new(spring: Spring) -> Pool { Pool { spring, grains: [] } }
 
 // The points that a player's dancing grains earn after a turn.
 pub fn Pool.income(self, seat: Seat) -> Int {
+  claim result == @dancing_weight(seat)
+
   @grains.sum(grain => if grain.owner == seat and motion(grain, @spring) == :dances {
     grain.weight
   } else {
     0
   })
+}
+
+pub spec fn Pool.dancing_weight(self, seat: Int) -> Int {
+  @grains
+    .filter(grain => grain.owner == seat and 0 <= @spring.flows[grain.vent] - 2 * grain.weight <= 2)
+    .sum(grain => grain.weight)
 }
 
 // Works out what would happen if this player made the placement, or fails with a Refusal.

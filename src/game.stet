@@ -1,0 +1,148 @@
+// The draft: whose turn it is, which dice are on offer, and the scores.
+import random
+import ./pool { Outcome, Pips, Placement, Pool, Seat, max_players }
+import ./spring { Spring }
+
+pub type PlayerCount = Int where 2 <= it <= max_players
+
+// None of the dice on offer shows this number.
+pub data NotOnOffer { pips: Pips }
+
+pub type Game {
+  pub readonly player_count: PlayerCount,
+  pub readonly pool: Pool,
+  pub readonly tray: List<Pips>,  // The dice on offer.
+  pub readonly scores: [Int; max_players] = [0; max_players],
+  pub readonly turns_taken: Size = 0,
+  rng: random.Rng,
+}
+  claim @turns_taken <= turn_count(@player_count)
+
+  // There are dice on offer until the game is over, and then there are none.
+  claim @tray.size
+    == if @turns_taken == turn_count(@player_count) {
+      0
+    } else {
+      dice_per_round(@player_count) - @turns_taken % turns_per_round(@player_count)
+    }
+
+// Everyone starts the same number of rounds.
+pub fn round_count(players: PlayerCount) -> Int {
+  if players == 4 { 4 } else { 6 }
+}
+
+fn turns_per_round(players: PlayerCount) -> Int { 2 * players }
+fn turn_count(players: PlayerCount) -> Int { round_count(players) * turns_per_round(players) }
+
+// The spare die leaves the last player a choice.
+fn dice_per_round(players: PlayerCount) -> Int { turns_per_round(players) + 1 }
+
+// A round goes around the table and back again, and the next one starts a seat further on.
+fn seat_at(players: PlayerCount, turn: Size) -> Seat {
+  claim result < players
+
+  round = turn / turns_per_round(players)
+  step = turn % turns_per_round(players)
+  (round + min(step, turns_per_round(players) - 1 - step)) % players
+}
+
+fn roll(edit rng: random.Rng, players: PlayerCount) -> List<Pips> {
+  claim result.size == dice_per_round(players)
+
+  var dice = List<Pips>()
+  for _ in 0..dice_per_round(players) { dice.push(rng.between(1, 6)) }
+  dice.sort()
+  dice
+}
+
+pub fn Game.new(player_count: PlayerCount, seed: Int) -> Game {
+  var rng = random.new(seed)
+  spring = Spring.random(edit rng)
+  tray = roll(edit rng, player_count)
+  Game { player_count, pool: Pool(spring), tray, rng }
+}
+
+pub fn Game.is_over(self) -> Bool { @turns_taken == turn_count(@player_count) }
+
+// Counts from 1.
+pub fn Game.round(self) -> Int { @turns_taken / turns_per_round(@player_count) + 1 }
+
+pub fn Game.current_seat(self) -> Seat { seat_at(@player_count, @turns_taken) }
+
+// Who is still to play in this round, in order, starting with the current player.
+pub fn Game.seats_to_play(self) -> List<Seat> {
+  var seats = List<Seat>()
+  if @is_over() { return seats }
+
+  end = @round() * turns_per_round(@player_count)
+  for turn in @turns_taken..end { seats.push(seat_at(@player_count, turn)) }
+  seats
+}
+
+// The players who have the highest score.
+pub fn Game.leaders(self) -> List<Seat> {
+  var seats = List<Seat>()
+  for seat in 0..@player_count {
+    if @scores.all(score => score <= @scores[seat]) { seats.push(seat) }
+  }
+
+  seats
+}
+
+// Shows what the placement would do. Fails with NotOnOffer or a Refusal if it isn't allowed.
+pub fn Game.preview(self, placement: Placement) -> Outcome {
+  claim succeeds == (@tray.has(placement.pips) and @pool.allows(placement))
+
+  if not @tray.has(placement.pips) { fail NotOnOffer { pips: placement.pips } }
+  @pool.outcome(@current_seat(), placement)
+}
+
+// Takes the current player's turn.
+pub fn Game.play(edit self, placement: Placement) -> Outcome {
+  // A move is allowed exactly when its preview is, and does just what the preview showed.
+  claim succeeds == ((old @tray).has(placement.pips) and (old @pool).allows(placement))
+  claim if succeeds {
+    result == (old self).preview(placement) and @pool == result.pool
+  }
+
+  // Each player then scores the weights of their dancing grains, and nothing else.
+  claim if succeeds {
+    every seat in 0..max_players {
+      @scores[seat] == (old @scores)[seat] + @pool.dancing_weight(seat)
+    }
+  }
+
+  // A move takes one turn, and a refused one costs nothing.
+  claim if succeeds { @turns_taken == old @turns_taken + 1 } else { identical(self, old self) }
+
+  outcome = @preview(placement)
+  @pool = outcome.pool
+  @scores = with_income(@scores, @pool)
+
+  @turns_taken += 1
+  if @turns_taken == turn_count(@player_count) {
+    @tray = []
+  } else if @turns_taken % turns_per_round(@player_count) == 0 {
+    @tray = roll(edit @rng, @player_count)
+  } else {
+    @tray = without_die(@tray, placement.pips)
+  }
+
+  outcome
+}
+
+fn with_income(scores: [Int; max_players], pool: Pool) -> [Int; max_players] {
+  claim every seat in 0..max_players { result[seat] == scores[seat] + pool.dancing_weight(seat) }
+
+  var after = scores
+  for seat in 0..max_players { after[seat] += pool.income(seat) }
+  after
+}
+
+pub fn without_die(tray: [Pips], pips: Pips) -> List<Pips> {
+  require tray.has(pips)
+  claim result.size == tray.size - 1
+
+  at = tray.find(pips) else panic("the die is in the tray")
+  tray[..at] + tray[at + 1..]
+}

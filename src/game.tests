@@ -1,0 +1,78 @@
+import ./pool { Grain, Role }
+import ./samples { grain, stone }
+import ./spring { Vent }
+
+fn turn_order(players: PlayerCount) -> List<Int> {
+  List.filled_by(turn_count(players), turn => seat_at(players, turn))
+}
+
+expect turn_order(2)[..8] == [0, 1, 1, 0, 1, 0, 0, 1]
+expect turn_order(3)[..12] == [0, 1, 2, 2, 1, 0, 1, 2, 0, 0, 2, 1]
+
+test "everyone has each place in the round equally often" {
+  players = each(2, 3, 4)
+  order = turn_order(players)
+  rounds = order.chunks(2 * players).list()
+  step = each(0..2 * players)
+  for seat in 0..players {
+    expect rounds.count(round => round[step] == seat) * players == rounds.size
+  }
+}
+
+test "a move takes one die, and a die that isn't on offer is refused" {
+  var game = Game { ..Game(2, 1), tray: [2, 2, 3, 5, 5] }
+  expect game.play(grain(4, 0)) fails NotOnOffer { pips: 4 }
+  _ = game.play(stone(5, 0))
+  expect game.tray == [2, 2, 3, 5]
+  expect game.seats_to_play() == [1, 1, 0]
+}
+
+expect Game { ..Game(3, 1), scores: [7, 2, 7, 0] }.leaders() == [0, 2]
+expect Game(2, 1).leaders() == [0, 1]
+
+// Makes the first placement that's allowed, starting from this vent. This fails if there's none.
+fn play_somewhere(edit game: Game, die: Size, role: Role, first_vent: Vent) -> Placement {
+  pips = game.tray[die % game.tray.size]
+  for tried in [role, :stone, :grain] {
+    for offset in 0..6 {
+      placement = Placement { role: tried, pips, vent: (first_vent + offset) % 6 }
+      before = game
+      _ = game.play(placement) catch _ {
+        expect game.tray == before.tray and game.current_seat() == before.current_seat()
+        continue
+      }
+
+      return placement
+    }
+  }
+
+  panic("there's no legal move")
+}
+
+test "whole games follow a plain model of the grains and the scores" (
+  players: PlayerCount,
+  seed: Int,
+  choices: [(u8, Role, Vent); 36],
+) {
+  var game = Game(players, seed), grains = List<Grain>(), scores = [0; 4]
+  for turn, owner in turn_order(players) {
+    expect not game.is_over() and game.current_seat() == owner
+    (die, role, vent) = choices[turn]
+    made = play_somewhere(edit game, die, role, vent)
+
+    flows = game.pool.spring.flows
+    if made.role == :grain {
+      grains.push(Grain { owner, weight: made.pips, vent: made.vent })
+    }
+
+    grains.retain(each => flows[each.vent] <= 2 * each.weight + 2)
+    for each in grains {
+      if flows[each.vent] >= 2 * each.weight { scores[each.owner] += each.weight }
+    }
+
+    expect game.pool.grains == grains and game.scores == scores
+  }
+
+  expect game.is_over() and game.seats_to_play().is_empty()
+  expect game.play(grain(1, 0)) fails NotOnOffer { .. }
+}
