@@ -1,7 +1,7 @@
 // Turns the game into lines of text. `names` has the players' names, in order of their seats.
 import unicode
 import ./game { Game, round_count }
-import ./pool { Grain, Motion, Pool, motion }
+import ./pool { Fate, Grain, Motion, Outcome, Placement, Pool, Refusal, motion }
 import ./spring { Channel, Vent }
 
 // The pipes are padded to this many columns, which is enough for three forks.
@@ -83,3 +83,65 @@ fn grains_at(pool: Pool, vent: Vent, wanted: Motion, names: [Text]) -> Text {
 }
 
 fn grain_label(grain: Grain, names: [Text]) -> Text { "{names[grain.owner]}:{grain.weight}" }
+
+// Tells of a move that has been made, and of just the grains that it changed.
+pub fn move_report(
+  player: Str,
+  placement: Placement,
+  before: Pool,
+  outcome: Outcome,
+  names: [Text],
+) -> Text {
+  changed = outcome.fates.filter(fate => fate.before != fate.after)
+  "{player} played {placement_text(placement)}.\n"
+    + water_report(placement, before, outcome.pool)
+    + changed.map(fate => fate_line(fate, names)).join("")
+}
+
+// A placement as a player would type it.
+fn placement_text(placement: Placement) -> Text {
+  "{placement.role.name} {placement.pips} {vent_letter(placement.vent)}"
+}
+
+fn water_report(placement: Placement, before: Pool, after: Pool) -> Text {
+  if placement.role == :grain { return "" }
+
+  var changes = List<Text>()
+  for vent, flow in after.spring.flows {
+    was = before.spring.flows[vent]
+    if flow != was { changes.push("{vent_letter(vent)} {was}→{flow}") }
+  }
+
+  width = after.spring.widths[placement.vent]
+  opening = if width == 0 { "is sealed" } else { "narrows to {width}" }
+  water = if changes.is_empty() { "No flow changes." } else { "Flows: {changes.join(", ")}" }
+  "  {vent_letter(placement.vent)} {opening}. {water}\n"
+}
+
+fn fate_line(fate: Fate, names: [Text]) -> Text {
+  "  {grain_label(fate.grain, names)} on {vent_letter(fate.grain.vent)} {fate_verb(fate.before, fate.after)}\n"
+}
+
+table fate_verb(before: Motion?, after: Motion) -> Str {
+  _             | :washes_away => "washes away"
+  some(:rests)  | :dances      => "starts to dance"
+  _             | :dances      => "dances"
+  some(:dances) | :rests       => "comes to rest"
+  _             | :rests       => "rests"
+}
+
+pub fn refusal_text(refusal: Refusal, vent: Vent) -> Text {
+  letter = vent_letter(vent)
+  match refusal {
+    :vent_is_sealed => "{letter} is sealed, and takes no more dice.\n"
+    :vent_is_full => "{letter} already holds {pool.grains_per_vent} grains.\n"
+    :last_open_vent => "{letter} is the last open vent, and can't be sealed.\n"
+  }
+}
+
+pub fn result_line(game: Game, names: [Text]) -> Text {
+  leaders = game.leaders()
+  points = game.scores[leaders[0]].with_noun("point", "points")
+  who = leaders.map(seat => names[seat]).join(" and ")
+  "{who} {if leaders.size == 1 { "won" } else { "tied" }} with {points}.\n"
+}

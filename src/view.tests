@@ -48,3 +48,45 @@ test "every new spring's pipes line up" (seed: Int) {
     expect pipes.char_count() == pipe_columns and pipes.ends_with("─")
   }
 }
+
+// Ann has a dancing 4 on A and a dancing 2 on E. Bo has a resting 5 on B and a dancing 1 on D.
+fn busy_pool() -> Pool {
+  var pool = Pool(three_pairs())
+  for (seat, placement) in [
+    (0, grain(4, 0)),
+    (1, grain(5, 1)),
+    (1, grain(1, 3)),
+    (0, grain(2, 4)),
+  ] {
+    pool = pool.outcome(seat, placement).pool
+  }
+
+  pool
+}
+
+fn report_of(pool: Pool, placement: Placement) -> Text {
+  move_report("Bo", placement, pool, pool.outcome(1, placement), names)
+}
+
+test "a report tells where the water went, and which grains changed" {
+  expect report_of(busy_pool(), stone(6, 0)) == """
+    Bo played stone 6 A.
+      A narrows to 6. Flows: A 9→5, B 9→11, D 4→5, F 4→5
+      Ann:4 on A comes to rest
+      Bo:5 on B starts to dance
+      Bo:1 on D washes away
+
+    """
+  expect report_of(busy_pool(), grain(6, 2)) == "Bo played grain 6 C.\n  Bo:6 on C rests\n"
+  expect report_of(Pool(three_pairs([0, 0, 1, 0, 0, 15])), stone(1, 2))
+    == "Bo played stone 1 C.\n  C is sealed. Flows: C 3→0, F 33→36\n"
+  expect report_of(Pool(three_pairs([0, 0, 0, 0, 0, 15])), stone(1, 5))
+    == "Bo played stone 1 F.\n  F narrows to 14. No flow changes.\n"
+}
+
+test "the result names the winner, or those who tied" {
+  var game = Game(2, 1)
+  expect result_line(game, names) == "Ann and Bo tied with 0 points.\n"
+  _ = game.play(grain(5, 5))
+  expect result_line(game, names) == "Ann won with 5 points.\n"
+}

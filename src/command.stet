@@ -1,0 +1,60 @@
+// Reads what a player types.
+import ./pool { Pips, Placement, Role }
+import ./spring { Vent }
+
+pub type Command = place(Placement) | look | rules | help | quit
+
+pub table Mistake | message: Str {
+  unknown_command | "That isn't a command. Type help to list them."
+  bad_die         | "Name a die from 1 to 6, as in: grain 4 B"
+  bad_vent        | "Name a vent from A to F, as in: grain 4 B"
+  extra_words     | "That's more than the command takes. Type help to see how it goes."
+}
+
+// Case doesn't matter, and an empty line shows the board again. Fails with a Mistake.
+pub fn parse(line: Str) -> Command {
+  words = split_words(line.lower_ascii())
+  [first, ..] = words else return :look
+  if parse_role(first) is not none { return :place(parse_placement(words)) }
+
+  command: Command = match first {
+    "look" | "l" => :look
+    "rules" | "r" => :rules
+    "help" | "h" | "?" => :help
+    "quit" | "q" => :quit
+    else => fail Mistake.unknown_command
+  }
+
+  if words.size > 1 { fail Mistake.extra_words }
+  command
+}
+
+// A number needs no spaces around it, so "g4b" is three words.
+fn split_words(line: Str) -> List<Text> {
+  var words = List<Text>()
+  for word in line.words() {
+    for run in word.bytes.chunks_by(byte => byte.is_digit()) { words.push(run.utf8_lossy()) }
+  }
+
+  words
+}
+
+fn parse_placement(words: [Text]) -> Placement {
+  role = parse_role(words[0]) else fail Mistake.unknown_command
+  pips = parse_pips(words.get(1) else fail Mistake.bad_die) else fail Mistake.bad_die
+  vent = parse_vent(words.get(2) else fail Mistake.bad_vent) else fail Mistake.bad_vent
+  if words.size > 3 { fail Mistake.extra_words }
+  Placement { role, pips, vent }
+}
+
+table parse_role(word: Str) -> Role? {
+  "grain" or "g" => :grain
+  "stone" or "s" => :stone
+  else           => none
+}
+
+fn parse_pips(word: Str) -> Pips? { Pips.of(try word.to_int()) }
+
+fn parse_vent(word: Str) -> Vent? {
+  if word.size == 1 { Vent.of(Int(word[0]) - Int('a')) } else { none }
+}

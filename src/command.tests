@@ -1,0 +1,22 @@
+import ./samples { grain, stone }
+
+expect parse(each("grain 4 B", "  GRAIN\t4  b ", "g 4 b", "g4b")) == :place(grain(4, 1))
+expect parse("stone 1 a") == :place(stone(1, 0))
+expect parse("s6f") == :place(stone(6, 5))
+expect parse(each("", "  ", "look", "l")) == :look
+expect parse(each("help", "?")) == :help
+expect parse("Rules") == :rules
+expect parse("quit") == :quit
+
+expect parse(each("dance", "4 b", "é")) fails :unknown_command
+
+expect parse(
+  each("grain", "g 0 a", "g 7 a", "g -1 a", "g b 4", "g 99999999999999999999 a")
+) fails :bad_die
+
+expect parse(each("g 4", "g 4 g", "g 4 ab", "g 4 `", "g 4 é")) fails :bad_vent
+expect parse(each("g 4 a b", "quit now")) fails :extra_words
+
+test "any line is a command or a mistake" (line: Text) {
+  _ = parse(line) catch _ {}
+}
