@@ -89,9 +89,13 @@ pub fn Game.leaders(self) -> List<Seat> {
   seats
 }
 
+pub spec fn Game.allows(self, placement: Placement) -> Bool {
+  @tray.has(placement.pips) and @pool.allows(placement)
+}
+
 // Shows what the placement would do. Fails with NotOnOffer or a Refusal if it isn't allowed.
 pub fn Game.preview(self, placement: Placement) -> Outcome {
-  claim succeeds == (@tray.has(placement.pips) and @pool.allows(placement))
+  claim succeeds == @allows(placement)
 
   if not @tray.has(placement.pips) { fail NotOnOffer { pips: placement.pips } }
   @pool.outcome(@current_seat(), placement)
@@ -100,7 +104,7 @@ pub fn Game.preview(self, placement: Placement) -> Outcome {
 // Takes the current player's turn.
 pub fn Game.play(edit self, placement: Placement) -> Outcome {
   // A move is allowed exactly when its preview is, and does just what the preview showed.
-  claim succeeds == ((old @tray).has(placement.pips) and (old @pool).allows(placement))
+  claim succeeds == (old self).allows(placement)
   claim if succeeds {
     result == (old self).preview(placement) and @pool == result.pool
   }

@@ -1,0 +1,46 @@
+// With this seed the dice are 4, 5, 6, 6 and 6, and the flows are 4, 4, 4, 6, 8 and 10.
+fn ann_and_bo() -> Session { Session(["Ann", "Bo"], 1) }
+
+test "a move is reported, and then the next player sees the board" {
+  var session = ann_and_bo()
+  reply = session.respond("grain 5 f")
+  expect reply.starts_with("Ann played grain 5 F.\n  Ann:5 on F dances\n\nRound 1 of 6.")
+  expect reply.ends_with(session.respond("look"))
+}
+
+test "a refused move says why, and keeps the turn" {
+  var session = ann_and_bo()
+  expect session.respond("grain 1 a") == "There's no 1 among the dice.\n"
+  for line in ["stone 6 a", "stone 4 a"] { _ = session.respond(line) }
+  board = session.respond("look")
+  expect session.respond("grain 6 a") == "A is sealed, and takes no more dice.\n"
+  expect session.respond("look") == board
+}
+
+test "a full vent is refused" {
+  var session = ann_and_bo()
+  for _ in 0..3 { _ = session.respond("grain 6 b") }
+  expect session.respond("grain 5 b") == "B already holds 3 grains.\n"
+}
+
+test "a game of nothing but stones leaves one vent open, and ends in a tie" {
+  var session = Session(["Ann", "Bo", "Cy"], 1), replies = ""
+  while not session.is_finished() {
+    turn = session.game.turns_taken
+    pips = session.game.tray[0]
+    for line in "abcdef".chars.map(vent => "stone {pips} {vent}")
+        + "abcdef".chars.map(vent => "grain {pips} {vent}") {
+      if session.game.turns_taken == turn { replies += session.respond(line) }
+    }
+  }
+
+  expect replies.contains("F is the last open vent, and can't be sealed.\n")
+  expect replies.ends_with("Score: Ann 0, Bo 0, Cy 0\nAnn and Bo and Cy tied with 0 points.\n")
+}
+
+test "the rules give the ranges that the game uses" {
+  ranges =
+    [1, 2, 3, 4, 5, 6].map(weight => "{pool.weakest_lift(weight)}-{pool.strongest_lift(weight)}")
+  var session = ann_and_bo()
+  expect session.respond("rules").words().list().join(" ").contains(ranges.join(" "))
+}
