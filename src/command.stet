@@ -2,10 +2,11 @@
 import ./pool { Pips, Placement, Role }
 import ./spring { Vent }
 
-pub type Command = place(Placement) | look | rules | help | quit
+pub type Command = place(Placement) | preview(Placement) | look | rules | help | quit
 
 pub table Mistake | message: Str {
   unknown_command | "That isn't a command. Type help to list them."
+  bad_role        | "Say grain or stone, as in: preview stone 4 B"
   bad_die         | "Name a die from 1 to 6, as in: grain 4 B"
   bad_vent        | "Name a vent from A to F, as in: grain 4 B"
   extra_words     | "That's more than the command takes. Type help to see how it goes."
@@ -16,6 +17,7 @@ pub fn parse(line: Str) -> Command {
   words = split_words(line.lower_ascii())
   [first, ..] = words else return :look
   if parse_role(first) is not none { return :place(parse_placement(words)) }
+  if first is "preview" | "p" { return :preview(parse_placement(words[1..])) }
 
   command: Command = match first {
     "look" | "l" => :look
@@ -40,7 +42,7 @@ fn split_words(line: Str) -> List<Text> {
 }
 
 fn parse_placement(words: [Text]) -> Placement {
-  role = parse_role(words[0]) else fail Mistake.unknown_command
+  role = parse_role(words.get(0) else fail Mistake.bad_role) else fail Mistake.bad_role
   pips = parse_pips(words.get(1) else fail Mistake.bad_die) else fail Mistake.bad_die
   vent = parse_vent(words.get(2) else fail Mistake.bad_vent) else fail Mistake.bad_vent
   if words.size > 3 { fail Mistake.extra_words }

@@ -3,12 +3,14 @@ import ./samples { grain, stone }
 expect parse(each("grain 4 B", "  GRAIN\t4  b ", "g 4 b", "g4b")) == :place(grain(4, 1))
 expect parse("stone 1 a") == :place(stone(1, 0))
 expect parse("s6f") == :place(stone(6, 5))
+expect parse(each("preview stone 3 C", "p s3c")) == :preview(stone(3, 2))
 expect parse(each("", "  ", "look", "l")) == :look
 expect parse(each("help", "?")) == :help
 expect parse("Rules") == :rules
 expect parse("quit") == :quit
 
 expect parse(each("dance", "4 b", "é")) fails :unknown_command
+expect parse(each("preview", "p 3 c")) fails :bad_role
 
 expect parse(
   each("grain", "g 0 a", "g 7 a", "g -1 a", "g b 4", "g 99999999999999999999 a")

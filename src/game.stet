@@ -1,12 +1,9 @@
 // The draft: whose turn it is, which dice are on offer, and the scores.
 import random
-import ./pool { Outcome, Pips, Placement, Pool, Seat, max_players }
+import ./pool { Outcome, Pips, Placement, Pool, Refusal, Seat, max_players }
 import ./spring { Spring }
 
 pub type PlayerCount = Int where 2 <= it <= max_players
-
-// None of the dice on offer shows this number.
-pub data NotOnOffer { pips: Pips }
 
 pub type Game {
   pub readonly player_count: PlayerCount,
@@ -93,11 +90,11 @@ pub spec fn Game.allows(self, placement: Placement) -> Bool {
   @tray.has(placement.pips) and @pool.allows(placement)
 }
 
-// Shows what the placement would do. Fails with NotOnOffer or a Refusal if it isn't allowed.
+// Shows what the placement would do. Fails with a Refusal if it isn't allowed.
 pub fn Game.preview(self, placement: Placement) -> Outcome {
   claim succeeds == @allows(placement)
 
-  if not @tray.has(placement.pips) { fail NotOnOffer { pips: placement.pips } }
+  if not @tray.has(placement.pips) { fail Refusal.not_on_offer }
   @pool.outcome(@current_seat(), placement)
 }
 

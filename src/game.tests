@@ -21,7 +21,7 @@ test "everyone has each place in the round equally often" {
 
 test "a move takes one die, and a die that isn't on offer is refused" {
   var game = Game { ..Game(2, 1), tray: [2, 2, 3, 5, 5] }
-  expect game.play(grain(4, 0)) fails NotOnOffer { pips: 4 }
+  expect game.play(grain(4, 0)) fails :not_on_offer
   _ = game.play(stone(5, 0))
   expect game.tray == [2, 2, 3, 5]
   expect game.seats_to_play() == [1, 1, 0]
@@ -74,5 +74,5 @@ test "whole games follow a plain model of the grains and the scores" (
   }
 
   expect game.is_over() and game.seats_to_play().is_empty()
-  expect game.play(grain(1, 0)) fails NotOnOffer { .. }
+  expect game.play(grain(1, 0)) fails :not_on_offer
 }

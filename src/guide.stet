@@ -3,17 +3,18 @@
 pub const welcome = """
   Make the Sand Dance
   Take a die, and play it as a grain (grain 4 B) or as a stone (stone 4 B).
-  Type rules to learn the game, or help to list the commands.
+  Put preview in front to try it first. Type rules or help to learn more.
 
   """
 
 pub const help = """
   grain 4 B          take a 4, and set it on vent B as a grain of weight 4
   stone 4 B          take a 4, and narrow vent B by 4
+  preview stone 4 B  see what a move would do to every grain, without making it
   look               show the pool again
   rules              explain the game
   quit               leave the game
-  First letters will do, as in g4b.
+  First letters will do, as in g4b or p s4b.
 
   """
 

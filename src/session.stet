@@ -1,8 +1,8 @@
 // A game as a conversation: each line that's typed gets some lines in reply.
 import ./command { Command }
-import ./game { Game, NotOnOffer }
+import ./game { Game }
 import ./guide
-import ./pool { Placement, Refusal }
+import ./pool { Placement }
 import ./view
 
 pub type Session { pub readonly game: Game, names: List<Text>, has_quit: Bool = false }
@@ -29,14 +29,15 @@ fn Session.obey(edit self, typed: Command) -> Text {
 
   match typed {
     :place(placement) => {
-      report = @play(placement) catch e {
-        return match e {
-          NotOnOffer(die) => "There's no {die.pips} among the dice.\n"
-          Refusal(refusal) => view.refusal_text(refusal, placement.vent)
-        }
+      report = @play(placement) catch refusal { return view.refusal_text(refusal, placement) }
+      "{report}\n{@situation()}"
+    }
+    :preview(placement) => {
+      outcome = @game.preview(placement) catch refusal {
+        return view.refusal_text(refusal, placement)
       }
 
-      "{report}\n{@situation()}"
+      view.preview_report(placement, @game.pool, outcome, @names)
     }
     :look => @situation()
     :rules => guide.rules

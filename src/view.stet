@@ -98,6 +98,19 @@ pub fn move_report(
     + changed.map(fate => fate_line(fate, names)).join("")
 }
 
+// Tells what a move would do to the water, to every grain and to everyone's points.
+pub fn preview_report(placement: Placement, before: Pool, outcome: Outcome, names: [Text]) -> Text {
+  var incomes = List<Text>()
+  for seat, name in names {
+    incomes.push("{name} {before.income(seat)}→{outcome.pool.income(seat)}")
+  }
+
+  "If you play {placement_text(placement)}:\n"
+    + water_report(placement, before, outcome.pool)
+    + outcome.fates.map(fate => fate_line(fate, names)).join("")
+    + "  Points a turn: {incomes.join(", ")}\n"
+}
+
 // A placement as a player would type it.
 fn placement_text(placement: Placement) -> Text {
   "{placement.role.name} {placement.pips} {vent_letter(placement.vent)}"
@@ -130,9 +143,10 @@ table fate_verb(before: Motion?, after: Motion) -> Str {
   _             | :rests       => "rests"
 }
 
-pub fn refusal_text(refusal: Refusal, vent: Vent) -> Text {
-  letter = vent_letter(vent)
+pub fn refusal_text(refusal: Refusal, placement: Placement) -> Text {
+  letter = vent_letter(placement.vent)
   match refusal {
+    :not_on_offer => "There's no {placement.pips} among the dice.\n"
     :vent_is_sealed => "{letter} is sealed, and takes no more dice.\n"
     :vent_is_full => "{letter} already holds {pool.grains_per_vent} grains.\n"
     :last_open_vent => "{letter} is the last open vent, and can't be sealed.\n"

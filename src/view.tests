@@ -90,3 +90,16 @@ test "the result names the winner, or those who tied" {
   _ = game.play(grain(5, 5))
   expect result_line(game, names) == "Ann won with 5 points.\n"
 }
+
+test "a preview lists every grain, even one that doesn't change" {
+  expect preview_report(stone(6, 0), busy_pool(), busy_pool().outcome(1, stone(6, 0)), names) == """
+    If you play stone 6 A:
+      A narrows to 6. Flows: A 9→5, B 9→11, D 4→5, F 4→5
+      Ann:4 on A comes to rest
+      Bo:5 on B starts to dance
+      Bo:1 on D washes away
+      Ann:2 on E dances
+      Points a turn: Ann 6→2, Bo 1→5
+
+    """
+}
