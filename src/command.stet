@@ -2,12 +2,12 @@
 import ./pool { Pips, Placement, Role }
 import ./spring { Vent }
 
-pub type Command = place(Placement) | preview(Placement) | look | rules | help | quit
+pub type Command = place(Placement) | preview(Placement) | weigh(Pips?) | look | rules | help | quit
 
 pub table Mistake | message: Str {
   unknown_command | "That isn't a command. Type help to list them."
   bad_role        | "Say grain or stone, as in: preview stone 4 B"
-  bad_die         | "Name a die from 1 to 6, as in: grain 4 B"
+  bad_die         | "Name a die from 1 to 6, as in: grain 4 B, or weigh 4"
   bad_vent        | "Name a vent from A to F, as in: grain 4 B"
   extra_words     | "That's more than the command takes. Type help to see how it goes."
 }
@@ -18,6 +18,7 @@ pub fn parse(line: Str) -> Command {
   [first, ..] = words else return :look
   if parse_role(first) is not none { return :place(parse_placement(words)) }
   if first is "preview" | "p" { return :preview(parse_placement(words[1..])) }
+  if first is "weigh" | "w" { return :weigh(parse_optional_die(words[1..])) }
 
   command: Command = match first {
     "look" | "l" => :look
@@ -47,6 +48,13 @@ fn parse_placement(words: [Text]) -> Placement {
   vent = parse_vent(words.get(2) else fail Mistake.bad_vent) else fail Mistake.bad_vent
   if words.size > 3 { fail Mistake.extra_words }
   Placement { role, pips, vent }
+}
+
+fn parse_optional_die(words: [Text]) -> Pips? {
+  [word, ..] = words else return none
+  pips = parse_pips(word) else fail Mistake.bad_die
+  if words.size > 1 { fail Mistake.extra_words }
+  pips
 }
 
 table parse_role(word: Str) -> Role? {

@@ -4,6 +4,8 @@ expect parse(each("grain 4 B", "  GRAIN\t4  b ", "g 4 b", "g4b")) == :place(grai
 expect parse("stone 1 a") == :place(stone(1, 0))
 expect parse("s6f") == :place(stone(6, 5))
 expect parse(each("preview stone 3 C", "p s3c")) == :preview(stone(3, 2))
+expect parse("weigh") == :weigh(none)
+expect parse(each("weigh 5", "w5")) == :weigh(5)
 expect parse(each("", "  ", "look", "l")) == :look
 expect parse(each("help", "?")) == :help
 expect parse("Rules") == :rules
@@ -13,11 +15,11 @@ expect parse(each("dance", "4 b", "é")) fails :unknown_command
 expect parse(each("preview", "p 3 c")) fails :bad_role
 
 expect parse(
-  each("grain", "g 0 a", "g 7 a", "g -1 a", "g b 4", "g 99999999999999999999 a")
+  each("grain", "g 0 a", "g 7 a", "g -1 a", "g b 4", "weigh 7", "g 99999999999999999999 a")
 ) fails :bad_die
 
 expect parse(each("g 4", "g 4 g", "g 4 ab", "g 4 `", "g 4 é")) fails :bad_vent
-expect parse(each("g 4 a b", "quit now")) fails :extra_words
+expect parse(each("g 4 a b", "quit now", "weigh 1 2")) fails :extra_words
 
 test "any line is a command or a mistake" (line: Text) {
   _ = parse(line) catch _ {}

@@ -3,7 +3,8 @@
 pub const welcome = """
   Make the Sand Dance
   Take a die, and play it as a grain (grain 4 B) or as a stone (stone 4 B).
-  Put preview in front to try it first. Type rules or help to learn more.
+  Put preview in front to try it first, or type weigh for advice.
+  Type rules to learn the game, or help to list the commands.
 
   """
 
@@ -11,6 +12,8 @@ pub const help = """
   grain 4 B          take a 4, and set it on vent B as a grain of weight 4
   stone 4 B          take a 4, and narrow vent B by 4
   preview stone 4 B  see what a move would do to every grain, without making it
+  weigh              see the best grain and the best stone for each of the dice
+  weigh 4            see what a 4 would be worth on each vent
   look               show the pool again
   rules              explain the game
   quit               leave the game

@@ -1,5 +1,5 @@
 // Values that the tests of several modules share.
-import ./pool { Pips, Placement }
+import ./pool { Pips, Placement, Pool }
 import ./spring { Channel, Spring, Vent, Widths }
 
 fn pair(first: Int) -> Channel { :fork(:vent(first), :vent(first + 1)) }
@@ -11,3 +11,18 @@ pub fn three_pairs(widths: Widths = [12; 6]) -> Spring {
 
 pub fn grain(pips: Pips, vent: Vent) -> Placement { Placement { role: :grain, pips, vent } }
 pub fn stone(pips: Pips, vent: Vent) -> Placement { Placement { role: :stone, pips, vent } }
+
+// Ann has a dancing 4 on A and a dancing 2 on E. Bo has a resting 5 on B and a dancing 1 on D.
+pub fn busy_pool() -> Pool {
+  var pool = Pool(three_pairs())
+  for (seat, placement) in [
+    (0, grain(4, 0)),
+    (1, grain(5, 1)),
+    (1, grain(1, 3)),
+    (0, grain(2, 4)),
+  ] {
+    pool = pool.outcome(seat, placement).pool
+  }
+
+  pool
+}

@@ -39,6 +39,9 @@ fn Session.obey(edit self, typed: Command) -> Text {
 
       view.preview_report(placement, @game.pool, outcome, @names)
     }
+    :weigh(none) => view.dice_advice(@game)
+    :weigh(some(pips)) if @game.tray.has(pips) => view.vent_advice(@game, pips)
+    :weigh(some(pips)) => view.no_such_die(pips)
     :look => @situation()
     :rules => guide.rules
     :help => guide.help

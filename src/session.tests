@@ -103,3 +103,26 @@ test "the printed preview matches the board that's printed after the move" (
     expect foretold(report, ["washes away"]) == foretold(preview, ["washes away"])
   }
 }
+
+test "the dice on offer are weighed for the current player" {
+  var session = ann_and_bo()
+  for line in ["grain 5 f", "grain 4 e"] { _ = session.respond(line) }
+  expect session.respond("weigh") == """
+    The change in points a turn, until someone moves the water again:
+    die  best as a grain  best as a stone
+    [6]  F: rests         F: rivals -5
+
+    """
+  expect session.respond("weigh 6") == """
+    The change in points a turn, until someone moves the water again:
+    vent  grain 6  stone 6
+    A     rests    no change
+    B     rests    no change
+    C     rests    no change
+    D     rests    no change
+    E     rests    you -4
+    F     rests    rivals -5
+
+    """
+  expect session.respond("weigh 1") == "There's no 1 among the dice.\n"
+}

@@ -1,7 +1,8 @@
 // Turns the game into lines of text. `names` has the players' names, in order of their seats.
 import unicode
+import ./advice { Choice }
 import ./game { Game, round_count }
-import ./pool { Fate, Grain, Motion, Outcome, Placement, Pool, Refusal, motion }
+import ./pool { Fate, Grain, Motion, Outcome, Pips, Placement, Pool, Refusal, Role, motion }
 import ./spring { Channel, Vent }
 
 // The pipes are padded to this many columns, which is enough for three forks.
@@ -146,11 +147,67 @@ table fate_verb(before: Motion?, after: Motion) -> Str {
 pub fn refusal_text(refusal: Refusal, placement: Placement) -> Text {
   letter = vent_letter(placement.vent)
   match refusal {
-    :not_on_offer => "There's no {placement.pips} among the dice.\n"
+    :not_on_offer => no_such_die(placement.pips)
     :vent_is_sealed => "{letter} is sealed, and takes no more dice.\n"
     :vent_is_full => "{letter} already holds {pool.grains_per_vent} grains.\n"
     :last_open_vent => "{letter} is the last open vent, and can't be sealed.\n"
   }
+}
+
+pub fn no_such_die(pips: Pips) -> Text { "There's no {pips} among the dice.\n" }
+
+// The best use of each die on offer, as a grain and as a stone.
+pub fn dice_advice(game: Game) -> Text {
+  var rows: List<List<Text>> = [["die", "best as a grain", "best as a stone"]]
+  for pips in Set.of(game.tray) {
+    cells = Role.all.map(role => {
+      ranked = advice.ranked(current_choices(game, role, pips))
+      best = ranked.first() else return "-"
+      "{vent_letter(best.placement.vent)}: {worth_text(best)}"
+    })
+
+    rows.push(["[{pips}]"] + cells)
+  }
+
+  advice_table(rows)
+}
+
+// What one die would be worth on each vent.
+pub fn vent_advice(game: Game, pips: Pips) -> Text {
+  var rows: List<List<Text>> = [["vent", "grain {pips}", "stone {pips}"]]
+  by_role = Role.all.map(role => current_choices(game, role, pips))
+  for vent in 0..spring.vent_count {
+    cells = by_role.map(choices => {
+      choice = choices.first_where(each => each.placement.vent == vent) else return "-"
+      worth_text(choice)
+    })
+
+    rows.push(["{vent_letter(vent)}"] + cells)
+  }
+
+  advice_table(rows)
+}
+
+fn current_choices(game: Game, role: Role, pips: Pips) -> List<Choice> {
+  advice.choices(game.pool, game.player_count, game.current_seat(), role, pips)
+}
+
+fn advice_table(rows: [List<Text>]) -> Text {
+  "The change in points a turn, until someone moves the water again:\n{unicode.format_table(rows, [])}"
+}
+
+fn worth_text(choice: Choice) -> Text {
+  placed = choice.outcome.fates.first_where(fate => fate.before is none)
+  if placed is some(fate) and fate.after != :dances { return fate_verb(none, fate.after) }
+
+  var parts = List<Text>()
+  if choice.own_gain != 0 { parts.push("you {signed(choice.own_gain)}") }
+  if choice.rival_gain != 0 { parts.push("rivals {signed(choice.rival_gain)}") }
+  if parts.is_empty() { "no change" } else { parts.join(", ") }
+}
+
+fn signed(number: Int) -> Text {
+  if number > 0 { "+{number}" } else { "{number}" }
 }
 
 pub fn result_line(game: Game, names: [Text]) -> Text {

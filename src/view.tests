@@ -1,4 +1,4 @@
-import ./samples { grain, stone, three_pairs }
+import ./samples { busy_pool, grain, stone, three_pairs }
 
 const names: List<Text> = ["Ann", "Bo"]
 
@@ -47,21 +47,6 @@ test "every new spring's pipes line up" (seed: Int) {
   for (pipes, _) in pipe_rows(Game(2, seed).pool.spring.channel, pipe_columns) {
     expect pipes.char_count() == pipe_columns and pipes.ends_with("─")
   }
-}
-
-// Ann has a dancing 4 on A and a dancing 2 on E. Bo has a resting 5 on B and a dancing 1 on D.
-fn busy_pool() -> Pool {
-  var pool = Pool(three_pairs())
-  for (seat, placement) in [
-    (0, grain(4, 0)),
-    (1, grain(5, 1)),
-    (1, grain(1, 3)),
-    (0, grain(2, 4)),
-  ] {
-    pool = pool.outcome(seat, placement).pool
-  }
-
-  pool
 }
 
 fn report_of(pool: Pool, placement: Placement) -> Text {
