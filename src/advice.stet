@@ -12,7 +12,7 @@ pub data Choice {
   outcome: Outcome,
   own_gain: Int,
   rival_gain: Int,  // All of the other players' together.
-  lead: Int,        // The gain over the average rival, times the number of rivals.
+  lead: Int,        // The change in the player's `lead`.
   hope: Int,        // The weight of the player's resting grains that a small change would lift.
 }
 
@@ -30,13 +30,12 @@ pub fn choices(
     outcome = pool.outcome(seat, placement) catch _ { continue }
     own_gain = outcome.pool.income(seat) - pool.income(seat)
     rival_gain = rival_income(outcome.pool, players, seat) - rival_income(pool, players, seat)
-    lead = own_gain * (players - 1) - rival_gain
     found.push(Choice {
       placement,
       outcome,
       own_gain,
       rival_gain,
-      lead,
+      lead: lead(outcome.pool, players, seat) - lead(pool, players, seat),
       hope: hope(outcome.pool, seat),
     })
   }
@@ -48,6 +47,11 @@ pub fn choices(
 pub fn ranked(take unsorted: List<Choice>) -> List<Choice> {
   unsorted.sort_by(choice => (-choice.lead, -choice.hope))
   unsorted
+}
+
+// How many more points a turn the player scores than the average rival, times the number of rivals.
+pub fn lead(pool: Pool, players: PlayerCount, seat: Seat) -> Int {
+  pool.income(seat) * (players - 1) - rival_income(pool, players, seat)
 }
 
 fn rival_income(pool: Pool, players: PlayerCount, seat: Seat) -> Int {

@@ -1,0 +1,52 @@
+// The computer's play. It knows only what a person would: the pool, and this round's dice and
+// order.
+import ./advice { Choice }
+import ./game { Game, PlayerCount, round_count, without_die }
+import ./pool { Pips, Placement, Pool, Role, Seat }
+
+// How many of the best-looking moves a sharp player follows to the end of the round.
+const shortlist_size = 12
+
+// A gentle player takes what's best right now. A sharp one also thinks about the replies.
+pub type Skill = gentle | sharp
+
+pub fn choose(game: Game, skill: Skill) -> Placement {
+  require not game.is_over()
+
+  ranked = ranked_choices(game.pool, game.player_count, game.current_seat(), game.tray)
+  best = match skill {
+    :gentle => ranked.first()
+    :sharp => ranked.first_items(shortlist_size).min_by(choice => -lead_over_round(game, choice))
+  }
+
+  (best else panic("every die has a place")).placement
+}
+
+fn ranked_choices(pool: Pool, players: PlayerCount, seat: Seat, tray: [Pips]) -> List<Choice> {
+  var all = List<Choice>()
+  for pips in Set.of(tray) {
+    for role in Role.all { all.append(advice.choices(pool, players, seat, role, pips)) }
+  }
+
+  advice.ranked(all)
+}
+
+// What the current player gains on the others in the rest of the round, if everyone follows this
+// choice with gentle play.
+fn lead_over_round(game: Game, first: Choice) -> Int {
+  players = game.player_count
+  me = game.current_seat()
+  var pool = first.outcome.pool, tray = without_die(game.tray, first.placement.pips)
+  var total = advice.lead(pool, players, me)
+  for seat in game.seats_to_play()[1..] {
+    replies = ranked_choices(pool, players, seat, tray)
+    reply = replies.first() else panic("every die has a place")
+    pool = reply.outcome.pool
+    tray = without_die(tray, reply.placement.pips)
+    total += advice.lead(pool, players, me)
+  }
+
+  // The pool that's left goes on scoring in the next round.
+  is_last_round = game.round() == round_count(players)
+  if is_last_round { total } else { total + advice.lead(pool, players, me) }
+}
