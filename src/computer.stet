@@ -14,7 +14,7 @@ pub fn choose(game: Game, skill: Skill) -> Placement {
   require not game.is_over()
 
   ranked = ranked_choices(game.pool, game.player_count, game.current_seat(), game.tray)
-  best = match skill {
+  best: read Choice? = match skill {
     :gentle => ranked.first()
     :sharp => ranked.first_items(shortlist_size).min_by(choice => -lead_over_round(game, choice))
   }
@@ -36,7 +36,7 @@ fn ranked_choices(pool: Pool, players: PlayerCount, seat: Seat, tray: [Pips]) ->
 fn lead_over_round(game: Game, first: Choice) -> Int {
   players = game.player_count
   me = game.current_seat()
-  var pool = first.outcome.pool, tray = without_die(game.tray, first.placement.pips)
+  var pool = copy first.outcome.pool, tray = without_die(game.tray, first.placement.pips)
   var total = advice.lead(pool, players, me)
   for seat in game.seats_to_play()[1..] {
     replies = ranked_choices(pool, players, seat, tray)

@@ -2,29 +2,46 @@
 import cli
 import io
 import unicode
+import ./computer { Skill }
 import ./pool { max_players }
 import ./session { Session }
 
-// A dice game for two to four players. Type rules in the game to learn it.
+// A dice game for two to four players. With no arguments, you play against the computer. Type
+// rules in the game to learn it.
 data Options {
-  names: List<Name>,
-  seed: Int?,  // deal the same spring and dice as another game
+  names: List<Name>,       // the people who are playing
+  computers: Computers?,   // how many seats the computer plays (one if you're alone, or else none)
+  skill: Skill = :gentle,  // how well it plays
+  seed: Int?,              // deal the same spring and dice as another game
 }
-  where 2 <= names.size <= max_players, "a game has two to four players",
+  where 2 <= people(names).size + computer_count(names, computers) <= max_players,
+    "a game has two to four players",
     Set.of(names.map(name => unicode.name_key(name))).size == names.size,
     "two players have the same name"
 
+type Computers = Int where 0 <= it < max_players
 type Name = Text where is_name(it), "can't be blank or have control characters"
 
-Options is cli.Cli { names as "NAME" }
+Options is cli.Cli {
+  names as "NAME", computers as "-c --computers", skill as "--skill"
+}
 
 fn is_name(text: Str) -> Bool {
   not unicode.trim(text).is_empty() and not text.chars.any(char => char.is_unsafe_to_print())
 }
 
+fn people(names: [Text]) -> List<Text> {
+  if names.is_empty() { ["You"] } else { names }
+}
+
+fn computer_count(names: [Text], asked: Computers?) -> Computers {
+  asked else if names.size < 2 { 1 } else { 0 }
+}
+
 fn play(options: Options) {
   seed = options.seed else Random.below(1_000_000)
-  var session = Session(options.names, seed), input = io.stdin()
+  computers = computer_count(options.names, options.computers)
+  var session = Session(people(options.names), seed, computers, options.skill), input = io.stdin()
   io.write_stdout(session.opening())
   while not session.is_finished() {
     line = input.read_line() else break

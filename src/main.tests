@@ -30,6 +30,14 @@ test "bytes that aren't text are just a mistake" with scenarios {
   })
 }
 
+test "the computer fills the seats that it's asked to, under names that nobody has" with scenarios {
+  with_tool(() => {
+    expect run_command("").stdout.contains("Score: You 0, Eddy 0\n")
+    expect run_command("Ann Bo").stdout.contains("Score: Ann 0, Bo 0\n")
+    expect run_command("eddy -c 3").stdout.contains("Score: eddy 0, Brook 0, Rill 0, Beck 0\n")
+  })
+}
+
 fn expect_refusal(arguments: Str, message: Str) {
   result = run_command(arguments)
   expect result.exit_code == 2 and result.stdout == ""
@@ -39,6 +47,9 @@ fn expect_refusal(arguments: Str, message: Str) {
 test "a bad command line is refused" with scenarios {
   with_tool(() => {
     expect_refusal("A B C D E", "two to four players")
+    expect_refusal("--computers 0", "two to four players")
+    expect_refusal("Ann Bo --computers 3", "two to four players")
+    expect_refusal("--skill perfect", "--skill")
     expect_refusal("Ann ann", "the same name")
     expect_refusal("Ann ' '", "blank")
     expect_refusal("Ann 'B\u{1b}o'", "control characters")

@@ -1,16 +1,35 @@
 // A game as a conversation: each line that's typed gets some lines in reply.
+import unicode
 import ./command { Command }
+import ./computer { Skill }
 import ./game { Game }
 import ./guide
 import ./pool { Placement }
 import ./view
 
-pub type Session { pub readonly game: Game, names: List<Text>, has_quit: Bool = false }
+// There are enough of these for a full table, even if people have taken some of them.
+const computer_names: List<Text> = ["Eddy", "Brook", "Rill", "Beck"]
 
-pub fn Session.new(names: [Text], seed: Int) -> Session {
-  require 2 <= names.size <= pool.max_players
+pub type Session {
+  pub readonly game: Game,
+  names: List<Text>,
+  people: Size,  // People have the first seats, and the computer plays the rest.
+  skill: Skill,
+  has_quit: Bool = false,
+}
 
-  Session { game: Game(names.size, seed), names }
+pub fn Session.new(
+  people: [Text],
+  seed: Int,
+  computers: Size = 0,
+  skill: Skill = :gentle,
+) -> Session {
+  require people.size >= 1, 2 <= people.size + computers <= pool.max_players
+
+  taken = people.map(name => unicode.name_key(name))
+  free = computer_names.filter(name => not taken.has(unicode.name_key(name)))
+  names = people + free[..computers]
+  Session { game: Game(names.size, seed), names, people: people.size, skill }
 }
 
 pub fn Session.is_finished(self) -> Bool { @has_quit or @game.is_over() }
@@ -30,7 +49,8 @@ fn Session.obey(edit self, typed: Command) -> Text {
   match typed {
     :place(placement) => {
       report = @play(placement) catch refusal { return view.refusal_text(refusal, placement) }
-      "{report}\n{@situation()}"
+      replies = @play_computers()
+      "{report}{replies}\n{@situation()}"
     }
     :preview(placement) => {
       outcome = @game.preview(placement) catch refusal {
@@ -57,6 +77,17 @@ fn Session.play(edit self, placement: Placement) -> Text {
   before = @game.pool
   outcome = @game.play(placement)
   view.move_report(player, placement, before, outcome, @names)
+}
+
+// Plays until it's a person's turn, or the game is over.
+fn Session.play_computers(edit self) -> Text {
+  var reports = ""
+  while not @game.is_over() and @game.current_seat() >= @people {
+    placement = computer.choose(@game, @skill)
+    reports += @play(placement) catch _ { panic("the computer chooses among legal moves") }
+  }
+
+  reports
 }
 
 // The board, and then whose move it is or who won.

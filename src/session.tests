@@ -126,3 +126,10 @@ test "the dice on offer are weighed for the current player" {
     """
   expect session.respond("weigh 1") == "There's no 1 among the dice.\n"
 }
+
+test "the computer takes its turns as soon as a person has moved" {
+  var session = Session(["Ann"], 1, computers: 1, skill: each(Skill.all))
+  reply = session.respond("grain 5 f")
+  expect reply.count("Eddy played") == 2 and reply.ends_with("Ann to play.\n")
+  expect session.game.turns_taken == 3
+}

@@ -22,5 +22,10 @@ every_move > moves
 expect_text 'The pool at the end'
 test "$(grep -c ' played ' out)" = 24
 
+# The most work that the computer is ever given.
+"$PROGRAM" --computers 3 --skill sharp --seed 2 < moves > out
+expect_text 'The pool at the end'
+test "$(grep -c ' played ' out)" = 32
+
 "$PROGRAM" --help > out
 expect_text usage
