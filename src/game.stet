@@ -90,9 +90,23 @@ pub spec fn Game.allows(self, placement: Placement) -> Bool {
   @tray.has(placement.pips) and @pool.allows(placement)
 }
 
+// Nobody is ever stuck: until the game is over there's a die to take, and each has a legal use.
+pub proof fn there_is_always_a_move(game: Game) {
+  claim game.is_over() or game.tray.size > 0
+  claim every pips in game.tray {
+    any vent in 0..spring.vent_count {
+      game.allows(Placement { role: :stone, pips, vent })
+        or game.allows(Placement { role: :grain, pips, vent })
+    }
+  } by {
+    pool.every_die_has_a_place(game.pool, pips)
+  }
+}
+
 // Shows what the placement would do. Fails with a Refusal if it isn't allowed.
 pub fn Game.preview(self, placement: Placement) -> Outcome {
   claim succeeds == @allows(placement)
+  claim if succeeds { result == @pool.outcome(@current_seat(), placement) }
 
   if not @tray.has(placement.pips) { fail Refusal.not_on_offer }
   @pool.outcome(@current_seat(), placement)
