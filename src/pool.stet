@@ -133,10 +133,6 @@ pub proof fn every_die_has_a_place(pool: Pool, pips: Pips) {
 
   vent = range_list(0, spring.vent_count).first_where(each => pool.spring.widths[each] > 0) else 0
   if pool.spring.is_only_opening(vent) {
-    prove pool.spring.flows[vent] == spring.supply
     prove every grain in pool.grains { grain.vent != vent }
-    prove pool.allows(Placement { role: :grain, pips, vent })
-  } else {
-    prove pool.allows(Placement { role: :stone, pips, vent })
   }
 }

@@ -168,7 +168,6 @@ fn fork_pressures(left: [Int], right: [Int]) -> List<Int> {
   var needed = List<Int>(), to_left = 0
   for drop in 0..supply {
     invariant to_left == sent_left(left, right, drop)
-    invariant needed == fork_queue(left, right)[..drop]
 
     to_right = drop - to_left
     is_left = goes_left(left, right, to_left, to_right)

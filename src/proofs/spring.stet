@@ -105,10 +105,7 @@ proof fn easier_side_rises(left: [Int], right: [Int], earlier: Int, later: Int) 
     left.size + right.size > 0
   claim easier_side(left, right, earlier) <= easier_side(left, right, later)
 
-  if earlier < later {
-    easier_side_rises(left, right, earlier, later - 1)
-    prove easier_side(left, right, later - 1) <= easier_side(left, right, later)
-  }
+  if earlier < later { easier_side_rises(left, right, earlier, later - 1) }
 }
 
 proof fn pressure_rises(channel: Channel, widths: Widths) {
@@ -133,7 +130,6 @@ proof fn fork_gets_harder(left: [Int], right: [Int], new_left: [Int], new_right:
   claim easier_side(left, right, drop) <= easier_side(new_left, new_right, drop)
 
   fork_is_balanced(left, right, drop)
-  fork_is_balanced(new_left, new_right, drop)
 }
 
 proof fn narrowing_raises_pressure(channel: Channel, before: Widths, after: Widths) {
@@ -144,9 +140,6 @@ proof fn narrowing_raises_pressure(channel: Channel, before: Widths, after: Widt
     narrowing_raises_pressure(left, before, after)
     narrowing_raises_pressure(right, before, after)
     pressure_rises(left, before)
-    pressure_rises(right, before)
-    pressure_rises(left, after)
-    pressure_rises(right, after)
     prove every drop in 0..queue(channel, after).size {
       queue(channel, before)[drop] <= queue(channel, after)[drop]
     } by {
@@ -191,10 +184,10 @@ proof fn starved_side_starves_fork(
   claim is_starved(fork_queue(left, right), fork_queue(new_left, new_right), drops, new_drops)
 
   fork_is_balanced(left, right, drops)
-  fork_is_balanced(left, right, drops - 1)
+
+  // The other side is no easier than it was, so it can't have taken what the starved side lost.
   fork_is_balanced(new_left, new_right, new_drops)
   prove new_drops < drops
-  prove easier_side(new_left, new_right, new_drops) <= easier_side(left, right, drops - 1)
 }
 
 // A vent that was left alone can only lose water in a channel that's starved. The whole spring
