@@ -2,7 +2,7 @@
 
 ## Open questions
 SPEC.md is a short brief, so these were decided here. The owner may want them otherwise.
-- **When does a dancing grain score?** After every turn, whoever's it was. In trial games that scored once a round, wrecking paid so much better than building that late rounds had little to score.
+- **When does a dancing grain score?** After every turn, no matter whose. In trial games that scored once a round, wrecking paid so much better than building that late rounds had little to score.
 - **Is a stone ever removed?** No. A vent only gets narrower, so the water gathers in fewer vents, and heavy grains come into their own late in the game.
 - **What does "weighs the dice you could take next" mean?** That the computer works out what each die on offer would be worth, as a grain and as a stone. It does so on request, so that it doesn't play the game for you.
 
@@ -14,3 +14,18 @@ SPEC.md is a short brief, so these were decided here. The owner may want them ot
 5. A grain scores its weight while it dances, and at no other time.
 6. A preview, a request for advice or a refused move never costs me a die or a turn.
 7. I always have a legal move until the game is over.
+
+## Other rules
+- Water is counted in whole drops, so a small stone may change no flow. When two ways are equally easy, a drop takes the vent that's earlier in the alphabet.
+- The flows depend only on the vents' widths, and not on the order in which the stones were placed.
+- A new spring has its own branching, and its vents are from 10 to 15 wide.
+- A stone that's larger than what's left of its vent just seals it.
+- A sealed vent takes no more dice. Its grains stay there at rest.
+- There's no passing. A grain may be set in a flow that washes it away at once, which gets rid of a die.
+- A round has two dice for each player and one more, which is thrown away. Each round starts one seat further on.
+- People sit in the order that they're named, and the computer's seats come after theirs.
+- Equal highest scores are a tie.
+- Names have to differ by more than case, and can't be blank or have control characters.
+- The computer and `weigh` don't look at the dice of later rounds. `weigh` looks only at the move itself, and not at the replies.
+- An empty line shows the board again. The end of the input is the same as `quit`, and a game isn't saved.
+- The program exits with 2 for a bad command line, with 1 if it can't read or print, and otherwise with 0.

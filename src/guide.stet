@@ -34,7 +34,7 @@ pub const rules = """
     dances in flow  2-4   4-6   6-8   8-10  10-12  12-14
   In a weaker flow it rests, and waits. In a stronger one it washes away.
 
-  After every turn, whoever's it was, each dancing grain scores its weight.
+  After every turn, no matter whose, each dancing grain scores its weight.
 
   A round goes around the table and back, so you take two dice in each. A game
   has six rounds, or four with four players, and the highest score wins.
