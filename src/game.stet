@@ -23,6 +23,12 @@ pub type Game {
       dice_per_round(@player_count) - @turns_taken % turns_per_round(@player_count)
     }
 
+  // Every grain belongs to someone at the table, and an empty seat never scores.
+  claim every grain in @pool.grains { grain.owner < @player_count }
+  claim every seat in 0..max_players {
+    if seat < @player_count { @scores[seat] >= 0 } else { @scores[seat] == 0 }
+  }
+
 // Everyone starts the same number of rounds.
 pub fn round_count(players: PlayerCount) -> Int {
   if players == 4 { 4 } else { 6 }
@@ -53,6 +59,10 @@ fn roll(edit rng: random.Rng, players: PlayerCount) -> List<Pips> {
 }
 
 pub fn Game.new(player_count: PlayerCount, seed: Int) -> Game {
+  // Nobody has a head start.
+  claim result.player_count == player_count and result.turns_taken == 0
+  claim result.pool.grains.is_empty() and result.scores.all(score => score == 0)
+
   var rng = random.new(seed)
   spring = Spring.random(edit rng)
   tray = roll(edit rng, player_count)
@@ -78,6 +88,13 @@ pub fn Game.seats_to_play(self) -> List<Seat> {
 
 // The players who have the highest score.
 pub fn Game.leaders(self) -> List<Seat> {
+  claim result.size > 0
+  claim every seat in 0..max_players {
+    result.has(seat)
+      == (seat < @player_count
+        and every rival in 0..@player_count { @scores[rival] <= @scores[seat] })
+  }
+
   var seats = List<Seat>()
   for seat in 0..@player_count {
     if @scores.all(score => score <= @scores[seat]) { seats.push(seat) }
@@ -127,7 +144,16 @@ pub fn Game.play(edit self, placement: Placement) -> Outcome {
     }
   }
 
+  // Within a round, a move takes just the die that it names.
+  claim if succeeds and not @is_over() and @round() == (old self).round() {
+    every pips in 1..=6 {
+      @tray.count_of(pips)
+        == (old @tray).count_of(pips) - if pips == placement.pips { 1 } else { 0 }
+    }
+  }
+
   // A move takes one turn, and a refused one costs nothing.
+  claim @player_count == old @player_count
   claim if succeeds { @turns_taken == old @turns_taken + 1 } else { identical(self, old self) }
 
   outcome = @preview(placement)
@@ -157,6 +183,9 @@ fn with_income(scores: [Int; max_players], pool: Pool) -> [Int; max_players] {
 pub fn without_die(tray: [Pips], pips: Pips) -> List<Pips> {
   require tray.has(pips)
   claim result.size == tray.size - 1
+  claim every face in 1..=6 {
+    result.count_of(face) == tray.count_of(face) - if face == pips { 1 } else { 0 }
+  }
 
   at = tray.find(pips) else panic("the die is in the tray")
   tray[..at] + tray[at + 1..]

@@ -6,8 +6,17 @@ fn turn_order(players: PlayerCount) -> List<Int> {
   List.filled_by(turn_count(players), turn => seat_at(players, turn))
 }
 
-expect turn_order(2)[..8] == [0, 1, 1, 0, 1, 0, 0, 1]
-expect turn_order(3)[..12] == [0, 1, 2, 2, 1, 0, 1, 2, 0, 0, 2, 1]
+fn rounds_text(players: PlayerCount) -> Text {
+  rounds = turn_order(players).chunks(2 * players)
+  rounds.map(round => round.map(seat => "{seat}").join("")).join(" ")
+}
+
+// Every turn of a game, at each size of table.
+test rounds_text {
+  2 => "0110 1001 0110 1001 0110 1001"
+  3 => "012210 120021 201102 012210 120021 201102"
+  4 => "01233210 12300321 23011032 30122103"
+}
 
 test "everyone has each place in the round equally often" {
   players = each(2, 3, 4)
@@ -28,6 +37,7 @@ test "a move takes one die, and a die that isn't on offer is refused" {
 }
 
 expect Game { ..Game(3, 1), scores: [7, 2, 7, 0] }.leaders() == [0, 2]
+expect Game { ..Game(4, 1), scores: [7, 2, 7, 8] }.leaders() == [3]
 expect Game(2, 1).leaders() == [0, 1]
 
 // Makes the first placement that's allowed, starting from this vent. This fails if there's none.
@@ -55,8 +65,12 @@ test "whole games follow a plain model of the grains and the scores" (
   choices: [(u8, Role, Vent); 36],
 ) {
   var game = Game(players, seed), grains = List<Grain>(), scores = [0; 4]
-  for turn, owner in turn_order(players) {
-    expect not game.is_over() and game.current_seat() == owner
+  order = turn_order(players)
+  for turn, owner in order {
+    round = turn / (2 * players) + 1
+    expect not game.is_over() and game.current_seat() == owner and game.round() == round
+    expect game.seats_to_play() == order[turn..round * 2 * players]
+
     (die, role, vent) = choices[turn]
     made = play_somewhere(edit game, die, role, vent)
 

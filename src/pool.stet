@@ -23,6 +23,9 @@ pub type Pool { pub readonly spring: Spring, pub readonly grains: List<Grain> }
   // No grain stays in a flow that's too strong for it.
   claim every grain in @grains { motion(grain, @spring) != :washes_away }
 
+  // A vent holds three grains at most.
+  claim every vent in 0..spring.vent_count { @grains.count(grain => grain.vent == vent) <= 3 }
+
 pub fn weakest_lift(weight: Pips) -> Int { 2 * weight }
 pub fn strongest_lift(weight: Pips) -> Int { 2 * weight + 2 }
 
@@ -105,7 +108,21 @@ pub fn Pool.outcome(self, seat: Seat, placement: Placement) -> Outcome {
   }
 
   grains = fates.filter(fate => fate.after != :washes_away).map(fate => fate.grain)
+  prove fates.map(fate => fate.grain) == @grains + added(seat, placement)
+  prove every at in 0..6 { grains.count(grain => grain.vent == at) <= 3 } by {
+    washing_adds_no_grains(fates, at)
+    count_join(@grains, added(seat, placement), grain => grain.vent == at)
+  }
+
   Outcome { pool: Pool { spring, grains }, fates }
+}
+
+proof fn washing_adds_no_grains(fates: [Fate], vent: Int) {
+  spec kept = fates.filter(fate => fate.after != :washes_away).map(fate => fate.grain)
+  claim kept.count(grain => grain.vent == vent)
+    <= fates.map(fate => fate.grain).count(grain => grain.vent == vent)
+
+  if fates.size > 0 { washing_adds_no_grains(fates[..fates.size - 1], vent) }
 }
 
 pub spec fn Pool.allows(self, placement: Placement) -> Bool {
