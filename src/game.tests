@@ -90,3 +90,44 @@ test "whole games follow a plain model of the grains and the scores" (
   expect game.is_over() and game.seats_to_play().is_empty()
   expect game.play(grain(1, 0)) fails :not_on_offer
 }
+
+// The dice that each round begins with, in a game where every move is tried in this way.
+fn deals(players: PlayerCount, seed: Int, role: Role = :grain, die: Size = 0) -> List<List<Pips>> {
+  var game = Game(players, seed), trays = List<List<Pips>>()
+  while not game.is_over() {
+    if trays.size < game.round() { trays.push(game.tray) }
+    _ = play_somewhere(edit game, die, role, game.turns_taken % 6)
+  }
+
+  trays
+}
+
+test "each die is the seed's next roll, however the game is played" (
+  players: PlayerCount,
+  seed: Int,
+  role: Role,
+  die: u8,
+) {
+  var rng = random.new(seed)
+  _ = Spring.random(edit rng)
+  for tray in deals(players, seed, role, die) {
+    var rolls = List<Int>()
+    for _ in 0..2 * players + 1 { rolls.push(1 + rng.below(6)) }
+    expect tray == rolls.sorted()
+  }
+}
+
+// The seeds are fixed, so this can't fail by bad luck. Its limits are about four standard
+// deviations from what fair dice give.
+test "the dice are fair in every round, and don't repeat the round before" {
+  games = List.filled_by(400, seed => deals(4, seed))
+  for round in 0..4 {
+    dice = games.flat_map(trays => trays[round])
+    for face in 1..=6 { expect 510 <= dice.count(pips => pips == face) <= 690 }
+
+    // Two rolls of nine fair dice are alike about once in 667 times.
+    if round > 0 {
+      expect games.count(trays => trays[round] == trays[round - 1]) <= 5
+    }
+  }
+}

@@ -75,6 +75,8 @@ pub fn Spring.new(channel: Channel, widths: Widths) -> Spring {
 
 // Lays out a spring for a new game, with its vents in order from one side to the other.
 pub fn Spring.random(edit rng: random.Rng) -> Spring {
+  claim result.widths.all(width => 10 <= width <= 15)
+
   channel = random_channel(edit rng, 0, vent_count)
   var widths: Widths = [max_width; vent_count]
   for edit width in widths { width = rng.between(min_starting_width, max_width) }

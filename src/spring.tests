@@ -34,6 +34,19 @@ test "a new spring has its vents in order, and none is too weak or too strong fo
   }
 }
 
+test "new springs have all three branchings, and every width from 10 to 15 at every vent" {
+  var branchings = Set<Text>(), widths = Set<(Int, Int)>()
+  for seed in 0..100 {
+    var rng = random.new(seed)
+    spring = Spring.random(edit rng)
+    :fork(left, _) = spring.channel else panic("a spring has six vents")
+    branchings.add("{vents_of(left)}")
+    for vent, width in spring.widths { widths.add((vent, width)) }
+  }
+
+  expect branchings.size == 3 and widths.size == 6 * 6
+}
+
 // The pressure that one more drop needs to get from the top of the channel out of this vent.
 fn way_out(channel: Channel, widths: Widths, flows: [Int], vent: Vent) -> Int {
   vents = vents_of(channel)
