@@ -38,6 +38,20 @@ test "the computer fills the seats that it's asked to, under names that nobody h
   })
 }
 
+test "the computer plays at the skill that's asked for, and gently by default" with scenarios {
+  with_tool(() => {
+    replies = Skill.all.map(skill => {
+      var session = Session(["You"], 1, computers: 1, skill)
+      session.respond("grain 5 f")
+    })
+
+    expect replies[0] != replies[1]
+    for (option, at) in [("", 0), ("--skill gentle", 0), ("--skill sharp", 1)] {
+      expect run_command("--seed 1 {option}", input: "grain 5 f\n").stdout.contains(replies[at])
+    }
+  })
+}
+
 fn expect_refusal(arguments: Str, message: Str) {
   result = run_command(arguments)
   expect result.exit_code == 2 and result.stdout == ""

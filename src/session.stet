@@ -17,6 +17,19 @@ pub type Session {
   skill: Skill,
   has_quit: Bool = false,
 }
+  claim 1 <= @people <= @game.player_count and @names.size == @game.player_count
+
+  // Nobody changes seats, and the computer keeps the skill that it was given.
+  claim every method {
+    @names == old @names and @people == old @people and @skill == old @skill
+  }
+
+  // A line is only ever typed on a person's turn, so a person can't move for the computer.
+  claim every method except [play] {
+    if (old self).awaits_person() { @awaits_person() }
+  }
+
+spec fn Session.awaits_person(self) -> Bool { @game.is_over() or @game.current_seat() < @people }
 
 pub fn Session.new(
   people: [Text],
@@ -25,6 +38,9 @@ pub fn Session.new(
   skill: Skill = :gentle,
 ) -> Session {
   require people.size >= 1, 2 <= people.size + computers <= pool.max_players
+  claim result.people == people.size and result.names[..people.size] == people
+  claim result.game.player_count == people.size + computers and result.skill == skill
+  claim result.awaits_person() and not result.is_finished()
 
   taken = people.map(name => unicode.name_key(name))
   free = computer_names.filter(name => not taken.has(unicode.name_key(name)))
@@ -37,6 +53,17 @@ pub fn Session.is_finished(self) -> Bool { @has_quit or @game.is_over() }
 pub fn Session.opening(self) -> Text { "{guide.welcome}\n{@situation()}" }
 
 pub fn Session.respond(edit self, line: Str) -> Text {
+  // The command that the line is read as is obeyed once, and nothing else touches the game.
+  claim before Session.obey(session, typed) {
+    identical(session, old self) and typed == command.parse(line) and Session.obey never called
+  }
+
+  claim if command.parse(line) succeeds {
+    last Session.obey(after) returned reply and identical(self, after) and result == reply
+  } else {
+    identical(self, old self)
+  }
+
   typed = command.parse(line) catch mistake { return "{mistake.message}\n" }
   @obey(typed)
 }
@@ -45,6 +72,33 @@ fn Session.obey(edit self, typed: Command) -> Text {
   // Nothing but a legal move changes the game.
   claim identical(@game, old @game)
     or (typed is :place(placement) and (old @game).allows(placement))
+
+  // The first move is the one that was typed. Each one after it carries on from the last, is for
+  // one of the computer's seats, and is the one that the computer chooses at its skill.
+  claim before Game.play(game, placement) {
+    if Game.play never called {
+      identical(game, old @game) and typed == :place(placement)
+    } else {
+      last Game.play(previous) returned _
+        and identical(game, previous)
+        and game.current_seat() >= old @people
+        and placement == computer.choose(game, old @skill)
+    }
+  }
+
+  // The game is left just as those moves left it.
+  claim if Game.play returned _ {
+    last Game.play(after) returned _ and identical(@game, after)
+  } else {
+    identical(@game, old @game)
+  }
+
+  // A legal move is never turned down, and only `quit` ends a game early.
+  claim if typed is :place(placement) and (old @game).allows(placement) {
+    @game.turns_taken > old @game.turns_taken
+  }
+
+  claim @has_quit == (old @has_quit or typed == :quit)
 
   match typed {
     :place(placement) => {

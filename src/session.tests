@@ -133,3 +133,17 @@ test "the computer takes its turns as soon as a person has moved" {
   expect reply.count("Eddy played") == 2 and reply.ends_with("Ann to play.\n")
   expect session.game.turns_taken == 3
 }
+
+test "the computer plays its own seats, at the skill that it was given" {
+  (people, computers) = each((1, 1), (1, 3), (2, 1), (2, 2), (3, 1))
+  skill = each(Skill.all)
+  var session = Session(["Ann", "Bo", "Cy"].map(name => "{name}")[..people], 3, computers, skill)
+  var game = Game(people + computers, 3)
+  while game.round() <= 2 {
+    typed = computer.choose(game, :gentle)
+    _ = session.respond("{typed.role.name} {typed.pips} {view.vent_letter(typed.vent)}")
+    _ = game.play(typed)
+    while game.current_seat() >= people { _ = game.play(computer.choose(game, skill)) }
+    expect session.game.turns_taken == game.turns_taken and session.game.pool == game.pool
+  }
+}
