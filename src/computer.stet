@@ -50,3 +50,9 @@ fn lead_over_round(game: Game, first: Choice) -> Int {
   is_last_round = game.round() == round_count(players)
   if is_last_round { total } else { total + advice.lead(pool, players, me) }
 }
+
+// The computer makes the same move whatever the dice of later rounds will be.
+pub proof fn later_dice_are_hidden(game: Game, other: Game, skill: Skill) {
+  require game.looks_like(other), not game.is_over()
+  claim choose(game, skill) == choose(other, skill)
+}

@@ -103,6 +103,11 @@ pub fn Game.leaders(self) -> List<Seat> {
   seats
 }
 
+// Whether two games differ in nothing but the dice of later rounds.
+pub spec fn Game.looks_like(self, other: Game) -> Bool {
+  identical(self, Game { ..other, rng: @rng })
+}
+
 pub spec fn Game.allows(self, placement: Placement) -> Bool {
   @tray.has(placement.pips) and @pool.allows(placement)
 }

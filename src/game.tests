@@ -1,6 +1,8 @@
+import ./computer { Skill }
 import ./pool { Grain, Role }
 import ./samples { grain, stone }
 import ./spring { Vent }
+import ./view
 
 fn turn_order(players: PlayerCount) -> List<Int> {
   List.filled_by(turn_count(players), turn => seat_at(players, turn))
@@ -129,5 +131,20 @@ test "the dice are fair in every round, and don't repeat the round before" {
     if round > 0 {
       expect games.count(trays => trays[round] == trays[round - 1]) <= 5
     }
+  }
+}
+
+// This is here because only this module can change the dice that are still to come.
+test "other dice in later rounds change neither the computer's move nor the advice" {
+  var game = Game(each(2, 3, 4), 5)
+  while game.round() <= 2 {
+    other = Game { ..game, rng: random.new(game.turns_taken) }
+    for skill in Skill.all {
+      expect computer.choose(game, skill) == computer.choose(other, skill)
+    }
+
+    expect view.dice_advice(game) == view.dice_advice(other)
+    expect view.vent_advice(game, game.tray[0]) == view.vent_advice(other, game.tray[0])
+    _ = game.play(computer.choose(game, :gentle))
   }
 }

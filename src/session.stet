@@ -100,6 +100,15 @@ fn Session.obey(edit self, typed: Command) -> Text {
 
   claim @has_quit == (old @has_quit or typed == :quit)
 
+  // `weigh` says nothing but the advice, which can't see the dice of later rounds.
+  claim if typed is :weigh(die) {
+    result == match die {
+      none => view.dice_advice(@game)
+      some(pips) if @game.tray.has(pips) => view.vent_advice(@game, pips)
+      some(pips) => view.no_such_die(pips)
+    }
+  }
+
   match typed {
     :place(placement) => {
       report = @play(placement) catch refusal { return view.refusal_text(refusal, placement) }

@@ -216,3 +216,11 @@ pub fn result_line(game: Game, names: [Text]) -> Text {
   who = leaders.map(seat => names[seat]).join(" and ")
   "{who} {if leaders.size == 1 { "won" } else { "tied" }} with {points}.\n"
 }
+
+// The advice and the board are the same whatever the dice of later rounds will be.
+pub proof fn later_dice_are_hidden(game: Game, other: Game, names: [Text], pips: Pips) {
+  require game.looks_like(other)
+  claim dice_advice(game) == dice_advice(other)
+  claim vent_advice(game, pips) == vent_advice(other, pips)
+  claim board(game, names) == board(other, names)
+}
