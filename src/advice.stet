@@ -16,6 +16,17 @@ pub data Choice {
   hope: Int,        // The weight of the player's resting grains that a small change would lift.
 }
 
+pub spec fn Choice.is_weighed_fairly(self, before: Pool, players: Int, seat: Int) -> Bool {
+  after = @outcome.pool
+  @own_gain == after.dancing_weight(seat) - before.dancing_weight(seat)
+    and @rival_gain == rivals_weight(after, players, seat) - rivals_weight(before, players, seat)
+    and @lead == @own_gain * (players - 1) - @rival_gain
+}
+
+pub spec fn rivals_weight(pool: Pool, players: Int, seat: Int) -> Int {
+  range_list(0, players).sum(other => if other == seat { 0 } else { pool.dancing_weight(other) })
+}
+
 // Every legal way to play a die in this role.
 pub fn choices(
   pool: Pool,
@@ -24,6 +35,20 @@ pub fn choices(
   role: Role,
   pips: Pips,
 ) -> List<Choice> {
+  claim every vent in 0..vent_count {
+    result.any(choice => choice.placement == Placement { role, pips, vent })
+      == pool.allows(Placement { role, pips, vent })
+  }
+
+  // Each is weighed by what it really does to the dancing grains.
+  claim every choice in result {
+    choice.placement.role == role
+      and choice.placement.pips == pips
+      and pool.allows(choice.placement)
+      and choice.outcome == pool.outcome(seat, choice.placement)
+      and choice.is_weighed_fairly(pool, players, seat)
+  }
+
   var found = List<Choice>()
   for vent in 0..vent_count {
     placement = Placement { role, pips, vent }
@@ -45,6 +70,9 @@ pub fn choices(
 
 // Sorts the choices, with the best first.
 pub fn ranked(take unsorted: List<Choice>) -> List<Choice> {
+  claim is_permutation(result, old unsorted)
+  claim every choice in result { choice.lead <= result[0].lead }
+
   unsorted.sort_by(choice => (-choice.lead, -choice.hope))
   unsorted
 }
@@ -55,6 +83,8 @@ pub fn lead(pool: Pool, players: PlayerCount, seat: Seat) -> Int {
 }
 
 fn rival_income(pool: Pool, players: PlayerCount, seat: Seat) -> Int {
+  claim result == rivals_weight(pool, players, seat)
+
   var total = 0
   for rival in 0..players {
     if rival != seat { total += pool.income(rival) }

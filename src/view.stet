@@ -189,6 +189,12 @@ pub fn vent_advice(game: Game, pips: Pips) -> Text {
 }
 
 fn current_choices(game: Game, role: Role, pips: Pips) -> List<Choice> {
+  // The advice is for the player whose turn it is, against everyone else at the table.
+  claim every choice in result {
+    choice.outcome == game.pool.outcome(game.current_seat(), choice.placement)
+      and choice.is_weighed_fairly(game.pool, game.player_count, game.current_seat())
+  }
+
   advice.choices(game.pool, game.player_count, game.current_seat(), role, pips)
 }
 
