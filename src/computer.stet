@@ -2,7 +2,7 @@
 // order.
 import ./advice { Choice }
 import ./game { Game, PlayerCount, round_count, without_die }
-import ./pool { Pips, Placement, Pool, Role, Seat }
+import ./pool { Pips, Placement, Pool, Seat, every_die_has_a_place }
 
 // How many of the best-looking moves a sharp player follows to the end of the round.
 const shortlist_size = 12
@@ -12,6 +12,7 @@ pub type Skill = gentle | sharp
 
 pub fn choose(game: Game, skill: Skill) -> Placement {
   require not game.is_over()
+  claim game.allows(result)
 
   ranked = ranked_choices(game.pool, game.player_count, game.current_seat(), game.tray)
   best: read Choice? = match skill {
@@ -19,16 +20,32 @@ pub fn choose(game: Game, skill: Skill) -> Placement {
     :sharp => ranked.first_items(shortlist_size).min_by(choice => -lead_over_round(game, choice))
   }
 
+  // This panic is never reached.
+  prove best is not none
   (best else panic("every die has a place")).placement
 }
 
 fn ranked_choices(pool: Pool, players: PlayerCount, seat: Seat, tray: [Pips]) -> List<Choice> {
+  claim are_legal(result, pool, tray)
+  claim if tray.size > 0 { result.size > 0 }
+
   var all = List<Choice>()
-  for pips in Set.of(tray) {
-    for role in Role.all { all.append(advice.choices(pool, players, seat, role, pips)) }
+  for at, pips in Set.of(tray).keys() {
+    invariant are_legal(all, pool, tray)
+    invariant at == 0 or all.size > 0
+
+    proof every_die_has_a_place(pool, pips)
+    all.append(advice.choices(pool, players, seat, :grain, pips))
+    all.append(advice.choices(pool, players, seat, :stone, pips))
   }
 
   advice.ranked(all)
+}
+
+spec fn are_legal(choices: [Choice], pool: Pool, tray: [Pips]) -> Bool {
+  every choice in choices {
+    tray.has(choice.placement.pips) and pool.allows(choice.placement)
+  }
 }
 
 // What the current player gains on the others in the rest of the round, if everyone follows this

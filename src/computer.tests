@@ -1,3 +1,5 @@
+import ./pool { Role }
+
 // Plays a whole game. `play` fails the test if the computer chooses a move that isn't allowed.
 fn played_out(skills: [Skill], seed: Int) -> Game {
   var game = Game(skills.size, seed)
@@ -19,4 +21,66 @@ test "sharp play usually beats gentle play, from either seat" {
   }
 
   expect wins >= 16
+}
+
+fn legal_moves(game: Game) -> List<Placement> {
+  var moves = List<Placement>()
+  for pips in Set.of(game.tray) {
+    for role in Role.all {
+      for vent in 0..6 {
+        _ = game.preview(Placement { role, pips, vent }) catch _ { continue }
+        moves.push(Placement { role, pips, vent })
+      }
+    }
+  }
+
+  moves
+}
+
+// Really makes the move, and gives what it gains for this seat on each rival, added up.
+fn play_for_lead(edit game: Game, placement: Placement, seat: Seat) -> Int {
+  before = game.scores
+  _ = game.play(placement)
+  (game.scores[seat] - before[seat]) * game.player_count - (game.scores.sum() - before.sum())
+}
+
+fn lead_at_once(take game: Game, placement: Placement) -> Int {
+  play_for_lead(edit game, placement, game.current_seat())
+}
+
+// A plain model of `lead_over_round`, which plays the round out and reads the scores.
+fn lead_by_playing(take game: Game, placement: Placement) -> Int {
+  (me, round) = (game.current_seat(), game.round())
+  var latest = play_for_lead(edit game, placement, me)
+  var total = latest
+  while game.round() == round {
+    latest = play_for_lead(edit game, choose(game, :gentle), me)
+    total += latest
+  }
+
+  if game.is_over() { total } else { total + latest }
+}
+
+test "in every seat, gentle play takes a move that gains the most at once" (
+  players: PlayerCount,
+  seed: Int,
+) {
+  var game = Game(players, seed)
+  while not game.is_over() {
+    chosen = choose(game, :gentle)
+    expect lead_at_once(game, chosen)
+      == legal_moves(game).map(move => lead_at_once(game, move)).max()
+    _ = game.play(chosen)
+  }
+}
+
+test "in every seat, sharp play takes the move on its shortlist that does best over the round" {
+  var game = Game(each(2, 3, 4), 7)
+  while not game.is_over() {
+    ranked = ranked_choices(game.pool, game.player_count, game.current_seat(), game.tray)
+    leads = ranked.first_items(12).map(choice => lead_by_playing(game, choice.placement))
+    chosen = choose(game, :sharp)
+    expect lead_by_playing(game, chosen) == leads.max()
+    _ = game.play(chosen)
+  }
 }

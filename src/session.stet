@@ -144,6 +144,8 @@ fn Session.play(edit self, placement: Placement) -> Text {
 
 // Plays until it's a person's turn, or the game is over.
 fn Session.play_computers(edit self) -> Text {
+  claim @game.turns_taken >= old @game.turns_taken
+
   var reports = ""
   while not @game.is_over() and @game.current_seat() >= @people {
     placement = computer.choose(@game, @skill)
