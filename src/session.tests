@@ -1,7 +1,3 @@
-import unicode
-import ./pool { Role }
-import ./spring { Vent }
-
 // With this seed the dice are 4, 5, 6, 6 and 6, and the flows are 4, 4, 4, 6, 8 and 10.
 fn ann_and_bo() -> Session { Session(["Ann", "Bo"], 1) }
 
@@ -47,61 +43,6 @@ test "the rules give the ranges that the game uses" {
     [1, 2, 3, 4, 5, 6].map(weight => "{pool.weakest_lift(weight)}-{pool.strongest_lift(weight)}")
   var session = ann_and_bo()
   expect session.respond("rules").words().list().join(" ").contains(ranges.join(" "))
-}
-
-// The grains that a preview gives one of these verbs, as in "Ann:4 A".
-fn foretold(preview: Str, verbs: [Str]) -> List<Text> {
-  var grains = List<Text>()
-  for line in preview.lines() {
-    [label, "on", vent, ..] = line.words().list() else continue
-    if verbs.any(verb => line.ends_with(verb)) { grains.push("{label} {vent}") }
-  }
-
-  grains.sorted()
-}
-
-// The grains that the board draws, and those of them that it draws as dancing.
-fn drawn(board: Str) -> (List<Text>, List<Text>) {
-  lines = board.lines()
-  resting_column = lines[1].size - "resting".size
-  var all = List<Text>(), dancing = List<Text>()
-  for at, vent in ["A", "B", "C", "D", "E", "F"] {
-    row = lines[2 + at]
-    for label in row.words().filter(word => word.contains(":")) { all.push("{label} {vent}") }
-    left_part = unicode.truncate(row, resting_column, "")
-    for label in left_part.words().filter(word => word.contains(":")) {
-      dancing.push("{label} {vent}")
-    }
-  }
-
-  (all.sorted(), dancing.sorted())
-}
-
-test "the printed preview matches the board that's printed after the move" (
-  seed: Int,
-  moves: [(u8, Role, Vent); 30],
-) {
-  var session = Session(["Ann", "Bo"], seed)
-  for (die, role, vent) in moves {
-    if session.is_finished() { break }
-    tray = session.game.tray
-    move = "{role.name} {tray[die % tray.size]} {view.vent_letter(vent)}"
-
-    board = session.respond("look")
-    preview = session.respond("preview {move}")
-    expect session.respond("look") == board
-
-    report = session.respond(move)
-    if not preview.starts_with("If you play") {
-      expect report == preview and session.respond("look") == board
-      continue
-    }
-
-    (all, dancing) = drawn(session.respond("look"))
-    expect dancing == foretold(preview, ["dance", "dances"])
-    expect all == foretold(preview, ["dance", "dances", "rest", "rests"])
-    expect foretold(report, ["washes away"]) == foretold(preview, ["washes away"])
-  }
 }
 
 test "the dice on offer are weighed for the current player" {

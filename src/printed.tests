@@ -1,0 +1,195 @@
+// Plays whole games at every size of table, and reads what's printed as a player would. Nothing
+// here calls the code that words it.
+import random
+import ./game { Game, PlayerCount }
+import ./pool { Role }
+import ./session { Session }
+
+const names: List<Text> = ["Ann", "Bo", "Cy", "Dee"]
+const letters: List<Text> = ["A", "B", "C", "D", "E", "F"]
+
+data DrawnGrain { owner: Text, weight: Int, vent: Int, is_dancing: Bool }
+data Board { widths: List<Int>, flows: List<Int>, grains: List<DrawnGrain> }
+data Move { role: Role, pips: Int, vent: Int }
+
+fn Move.text(self) -> Text { "{@role.name} {@pips} {letters[@vent]}" }
+
+fn number(word: Str) -> Int { word.to_int() else panic("{word} isn't a number") }
+
+// The words of a row that stand under one heading, up to the next one.
+fn words_under(header: Str, row: Str, heading: Str, next: Str = "") -> List<Text> {
+  chars = row.pad_end(500).char_list()
+  end = if next == "" { chars.size } else { header.cut_text(next).0.size }
+  cell = chars[header.cut_text(heading).0.size..end].map(char => "{char}").join("")
+  cell.words().map(word => "{word}")
+}
+
+fn read_board(printed: Str) -> Board {
+  lines = printed.lines()
+  var board = Board { widths: [], flows: [], grains: [] }
+  for vent, letter in letters {
+    (header, row) = (lines[1], lines[2 + vent])
+    (_, some(cells)) = row.cut_text("─ {letter} ") else panic("no row for {letter}")
+    [width, flow, ..] = cells.words().list() else panic("no numbers for {letter}")
+    board.widths.push(if width == "sealed" { 0 } else { number(width) })
+    board.flows.push(number(flow))
+
+    lifted = [1, 2, 3, 4, 5, 6].filter(weight => 0 <= number(flow) - 2 * weight <= 2)
+    expect words_under(header, row, "lifts", "dancing").filter(word => word != "-").map(number)
+      == lifted
+
+    for (heading, next) in [("dancing", "resting"), ("resting", "")] {
+      for label in words_under(header, row, heading, next) {
+        (owner, some(weight)) = label.cut(':') else panic("{label} isn't a grain")
+        is_dancing = heading == "dancing"
+        board.grains.push(DrawnGrain { owner, weight: number(weight), vent, is_dancing })
+      }
+    }
+  }
+
+  board
+}
+
+fn Board.points_a_turn(self, name: Str) -> Int {
+  @grains.filter(grain => grain.owner == name and grain.is_dancing).sum(grain => grain.weight)
+}
+
+fn in_order(grains: [DrawnGrain]) -> List<DrawnGrain> {
+  grains.sorted_by(grain => (grain.vent, grain.weight, grain.owner[..]))
+}
+
+// Reads the board, and expects all of it to be true of the game.
+fn look(edit session: Session) -> Board {
+  printed = session.respond("look")
+  (board, game) = (read_board(printed), session.game)
+  spring = game.pool.spring
+  expect board.widths == spring.widths and board.flows == spring.flows
+  expect in_order(board.grains) == in_order(game.pool.grains.map(grain => DrawnGrain {
+    owner: names[grain.owner],
+    weight: grain.weight,
+    vent: grain.vent,
+    is_dancing: spring.flows[grain.vent] >= 2 * grain.weight,
+  }))
+
+  scores = List.filled_by(game.player_count, seat => {
+    points = board.points_a_turn(names[seat])
+    rate = if points > 0 and not game.is_over() { " (+{points} a turn)" } else { "" }
+    "{names[seat]} {game.scores[seat]}{rate}"
+  })
+
+  lines = printed.lines()
+  expect lines[8] == "Score: {scores.join(", ")}"
+  if game.is_over() {
+    expect lines[0] == "The pool at the end" and lines[9..] == [last_line(game)]
+  } else {
+    order = game.seats_to_play().map(seat => names[seat])
+    rounds = if game.player_count == 4 { 4 } else { 6 }
+    expect lines[0] == "Round {game.round()} of {rounds}. Still to play: {order.join(", ")}"
+    expect lines[9..]
+      == ["Dice:  {game.tray.map(pips => "[{pips}]").join(" ")}", "{order[0]} to play."]
+  }
+
+  board
+}
+
+fn last_line(game: Game) -> Text {
+  best = game.scores.max() else panic("there are players")
+  var winners = List<Text>()
+  for seat in 0..game.player_count {
+    if game.scores[seat] == best { winners.push(names[seat]) }
+  }
+
+  verb = if winners.size == 1 { "won" } else { "tied" }
+  "{winners.join(" and ")} {verb} with {best} {if best == 1 { "point" } else { "points" }}."
+}
+
+// Mostly a die that's on offer. Some of these moves are refused.
+fn any_move(edit rng: random.Rng, game: Game, stones_in_four: Int) -> Move {
+  pips = if rng.below(8) == 0 { rng.between(1, 6) } else { game.tray[rng.below(game.tray.size)] }
+  role: Role = if rng.below(4) < stones_in_four { :stone } else { :grain }
+  Move { role, pips, vent: rng.below(6) }
+}
+
+// What a stone did to the water, from the boards on either side of it.
+fn water_lines(move: Move, before: Board, after: Board) -> List<Text> {
+  if move.role == :grain { return [] }
+
+  changes = [0, 1, 2, 3, 4, 5]
+    .filter(vent => before.flows[vent] != after.flows[vent])
+    .map(vent => "{letters[vent]} {before.flows[vent]}→{after.flows[vent]}")
+  width = after.widths[move.vent]
+  opening = if width == 0 { "is sealed" } else { "narrows to {width}" }
+  water = if changes.is_empty() { "No flow changes." } else { "Flows: {changes.join(", ")}" }
+  ["  {letters[move.vent]} {opening}. {water}"]
+}
+
+// What became of each grain between two boards, and whether that's news.
+fn fate_lines(move: Move, player: Str, before: Board, after: Board) -> List<(Text, Bool)> {
+  var grains = before.grains
+  if move.role == :grain {
+    grains.push(DrawnGrain { owner: player, weight: move.pips, vent: move.vent, is_dancing: false })
+  }
+
+  var lines = List<(Text, Bool)>()
+  for at, grain in grains {
+    is_new = at == before.grains.size
+    (verb, is_news) = if after.grains.has(DrawnGrain { ..grain, is_dancing: true }) {
+      if is_new or grain.is_dancing { ("dances", is_new) } else { ("starts to dance", true) }
+    } else if after.grains.has(DrawnGrain { ..grain, is_dancing: false }) {
+      if grain.is_dancing { ("comes to rest", true) } else { ("rests", is_new) }
+    } else {
+      ("washes away", true)
+    }
+
+    lines.push(("  {grain.owner}:{grain.weight} on {letters[grain.vent]} {verb}", is_news))
+  }
+
+  expect lines.count(((line, _)) => not line.ends_with("washes away")) == after.grains.size
+  lines
+}
+
+// The board draws grains by vent, and a report lists them by age, so the order isn't compared.
+fn expect_lines(printed: Str, first: Str, rest: [Text]) {
+  lines = printed.lines().map(line => "{line}")
+  expect lines[0] == first and lines[1..].sorted() == rest.sorted()
+}
+
+test "every board is true, and a preview and its move tell just how the next one differs" (
+  seed: Int,
+) {
+  players: PlayerCount = each(2, 3, 4)
+  var session = Session(names[..players], seed), rng = random.stream(seed, 1)
+  stones_in_four = rng.between(1, 3)
+  var before = look(edit session)
+  while not session.is_finished() {
+    player = names[session.game.current_seat()]
+    move = any_move(edit rng, session.game, stones_in_four)
+    printed_board = session.respond("look")
+    preview = session.respond("preview {move.text()}")
+    expect session.respond("look") == printed_board
+
+    reply = session.respond(move.text())
+    if not preview.starts_with("If you play") {
+      expect reply == preview and session.respond("look") == printed_board
+      continue
+    }
+
+    after = look(edit session)
+    water = water_lines(move, before, after)
+    fates = fate_lines(move, player, before, after)
+    points = names[..players].map(
+      name => "{name} {before.points_a_turn(name)}→{after.points_a_turn(name)}"
+    )
+    expect_lines(
+      preview,
+      "If you play {move.text()}:",
+      water + fates.map(fate => fate.0) + ["  Points a turn: {points.join(", ")}"],
+    )
+
+    (report, some(next_board)) = reply.cut_text("\n\n") else panic("no board follows the report")
+    news = fates.filter(fate => fate.1).map(fate => fate.0)
+    expect_lines(report, "{player} played {move.text()}.", water + news)
+    expect next_board == session.respond("look")
+    before = after
+  }
+}
