@@ -193,3 +193,75 @@ test "every board is true, and a preview and its move tell just how the next one
     before = after
   }
 }
+
+// What a preview says that a move is worth, in the words of `weigh`, and the lead that it gains.
+fn previewed_worth(edit session: Session, move: Move) -> (Text, Int?) {
+  preview = session.respond("preview {move.text()}")
+  (fates, some(points)) = preview.trim_end().cut_text("\n  Points a turn: ") else return ("-", none)
+
+  var own = 0, rivals = 0
+  for entry in points.split_text(", ") {
+    [name, was, now] =
+      entry.replace("→", " ").words().map(word => "{word}") else panic("bad points")
+    gain = number(now) - number(was)
+    if name == names[session.game.current_seat()] { own += gain } else { rivals += gain }
+  }
+
+  lead = own * (session.game.player_count - 1) - rivals
+  for verb in ["rests", "washes away"] {
+    if move.role == :grain and fates.ends_with(verb) { return ("{verb}", lead) }
+  }
+
+  var parts = List<Text>()
+  for (who, gain) in [("you", own), ("rivals", rivals)] {
+    if gain != 0 { parts.push("{who} {if gain > 0 { "+" } else { "" }}{gain}") }
+  }
+
+  (if parts.is_empty() { "no change" } else { parts.join(", ") }, lead)
+}
+
+// The cells of an advice table, below its headings.
+fn advice_rows(printed: Str) -> List<List<Text>> {
+  printed.lines()[2..].map(line => {
+    line.split_text("  ").filter(cell => not cell.is_blank()).map(cell => "{cell.trim()}")
+  })
+}
+
+fn expect_advice_to_match_previews(edit session: Session) {
+  dice = Set.of(session.game.tray).keys()
+  best_uses = advice_rows(session.respond("weigh"))
+  expect best_uses.map(row => row[0]) == dice.map(pips => "[{pips}]")
+  for at, pips in dice {
+    by_vent = advice_rows(session.respond("weigh {pips}"))
+    expect by_vent.map(row => row[0]) == letters
+    for (column, role) in [(1, Role.grain), (2, Role.stone)] {
+      var worths = List<(Text, Int?)>()
+      for vent in 0..6 {
+        worths.push(previewed_worth(edit session, Move { role, pips, vent }))
+      }
+
+      expect by_vent.map(row => row[column]) == worths.map(worth => worth.0)
+
+      best = best_uses[at][column]
+      if worths.filter_map(worth => worth.1).max() is some(most) {
+        vent = letters.find(best.cut(':').0) else panic("{best} names no vent")
+        expect best == "{letters[vent]}: {worths[vent].0}" and worths[vent].1 == most
+      } else {
+        expect best == "-"
+      }
+    }
+  }
+}
+
+test "in every seat, the advice agrees with the previews and names a best vent" (seed: Int) {
+  players: PlayerCount = each(2, 3, 4)
+  var session = Session(names[..players], seed), rng = random.stream(seed, 1)
+  stones_in_four = rng.between(1, 3)
+  while not session.is_finished() {
+    expect_advice_to_match_previews(edit session)
+    turn = session.game.turns_taken
+    while session.game.turns_taken == turn {
+      _ = session.respond(any_move(edit rng, session.game, stones_in_four).text())
+    }
+  }
+}
