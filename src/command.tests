@@ -21,6 +21,16 @@ expect parse(
 expect parse(each("g 4", "g 4 g", "g 4 ab", "g 4 `", "g 4 é")) fails :bad_vent
 expect parse(each("g 4 a b", "quit now", "weigh 1 2")) fails :extra_words
 
+test "every placement is read as it's typed, in full or by first letters" {
+  (role, pips, vent) = (each(Role.all), each(1..=6), each(0..6))
+  placement = Placement { role, pips, vent }
+  letter = "ABCDEF"[vent..=vent]
+  for typed in ["{role.name} {pips} {letter}", "{role.name[..1]}{pips}{letter.lower_ascii()}"] {
+    expect parse(typed) == :place(placement)
+    expect parse("preview {typed}") == :preview(placement)
+  }
+}
+
 test "any line is a command or a mistake" (line: Text) {
   _ = parse(line) catch _ {}
 }

@@ -23,6 +23,30 @@ test "the seed that's printed deals the same game again" with scenarios {
   })
 }
 
+test "games without a seed differ" with scenarios {
+  with_tool(() => {
+    expect run_command("Ann Bo").stdout != run_command("Ann Bo").stdout
+  })
+}
+
+test "the end of the input is the same as quit, and nothing is read after quit" with scenarios {
+  with_tool(() => {
+    ended = run_command("Ann Bo --seed 1", input: "grain 5 f")
+    expect ended.exit_code == 0 and ended.stdout.contains("Ann played grain 5 F.")
+    expect run_command("Ann Bo --seed 1", input: "grain 5 f\nquit\nstone 6 a\n") == ended
+  })
+}
+
+test "it exits with 1 if it can't print" with scenarios {
+  with_tool(() => {
+    game = start_command("Ann Bo", has_piped_output: true)
+    expect becomes_true(1s, () => game.stdout().ends_with("Ann to play.\n"))
+    game.close_output()
+    game.type_text("look\n")
+    expect game.wait_for_exit(1s) == 1 and game.stderr().starts_with("sand-dance: ")
+  })
+}
+
 test "bytes that aren't text are just a mistake" with scenarios {
   with_tool(() => {
     result = run_command("Ann Bo", input: [0xff, 0, '\n'])

@@ -38,6 +38,12 @@ test "a game of nothing but stones leaves one vent open, and ends in a tie" {
   expect replies.ends_with("Score: Ann 0, Bo 0, Cy 0\nAnn and Bo and Cy tied with 0 points.\n")
 }
 
+test "help lists every command" {
+  var session = ann_and_bo()
+  listed = session.respond("help").lines().map(line => "{line.cut(' ').0}")
+  expect listed.has(each("grain", "stone", "preview", "weigh", "look", "rules", "quit"))
+}
+
 test "the rules give the ranges that the game uses" {
   ranges =
     [1, 2, 3, 4, 5, 6].map(weight => "{pool.weakest_lift(weight)}-{pool.strongest_lift(weight)}")
@@ -75,16 +81,31 @@ test "the computer takes its turns as soon as a person has moved" {
   expect session.game.turns_taken == 3
 }
 
-test "the computer plays its own seats, at the skill that it was given" {
+fn move_text(placement: Placement) -> Text {
+  "{placement.role.name} {placement.pips} {view.vent_letter(placement.vent)}"
+}
+
+fn play_and_tell(edit game: Game, placement: Placement, names: [Text]) -> Text {
+  player = names[game.current_seat()]
+  _ = game.play(placement)
+  "{player} played {move_text(placement)}."
+}
+
+test "the computer plays its own seats at the skill that it was given, and each move is told" {
   (people, computers) = each((1, 1), (1, 3), (2, 1), (2, 2), (3, 1))
   skill = each(Skill.all)
-  var session = Session(["Ann", "Bo", "Cy"].map(name => "{name}")[..people], 3, computers, skill)
+  names: List<Text> = ["Ann", "Bo", "Cy"]
+  var session = Session(names[..people], 3, computers, skill)
   var game = Game(people + computers, 3)
-  while game.round() <= 2 {
+  while not game.is_over() {
     typed = computer.choose(game, :gentle)
-    _ = session.respond("{typed.role.name} {typed.pips} {view.vent_letter(typed.vent)}")
-    _ = game.play(typed)
-    while game.current_seat() >= people { _ = game.play(computer.choose(game, skill)) }
+    reply = session.respond(move_text(typed))
+    var told: List<Text> = [play_and_tell(edit game, typed, session.names)]
+    while not game.is_over() and game.current_seat() >= people {
+      told.push(play_and_tell(edit game, computer.choose(game, skill), session.names))
+    }
+
+    expect reply.lines().filter(line => line.contains(" played ")).join("\n") == told.join("\n")
     expect session.game.turns_taken == game.turns_taken and session.game.pool == game.pool
   }
 }

@@ -27,5 +27,11 @@ test "$(grep -c ' played ' out)" = 24
 expect_text 'The pool at the end'
 test "$(grep -c ' played ' out)" = 32
 
+# A folder can't be read as input.
+status=0
+"$PROGRAM" < . > out 2> errors || status=$?
+test "$status" = 1
+grep -q '^sand-dance: ' errors
+
 "$PROGRAM" --help > out
 expect_text usage
