@@ -57,7 +57,11 @@ test "bytes that aren't text are just a mistake" with scenarios {
 test "the computer fills the seats that it's asked to, under names that nobody has" with scenarios {
   with_tool(() => {
     expect run_command("").stdout.contains("Score: You 0, Eddy 0\n")
+    expect run_command("Ann").stdout.contains("Score: Ann 0, Eddy 0\n")
     expect run_command("Ann Bo").stdout.contains("Score: Ann 0, Bo 0\n")
+    expect run_command("Cy Ann Bo").stdout.contains("Score: Cy 0, Ann 0, Bo 0\n")
+    expect run_command("Ann Bo Cy Dee").stdout.contains("Score: Ann 0, Bo 0, Cy 0, Dee 0\n")
+    expect run_command("Bo Ann -c 1").stdout.contains("Score: Bo 0, Ann 0, Eddy 0\n")
     expect run_command("eddy -c 3").stdout.contains("Score: eddy 0, Brook 0, Rill 0, Beck 0\n")
   })
 }

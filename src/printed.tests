@@ -2,7 +2,7 @@
 // here calls the code that words it.
 import random
 import ./game { Game, PlayerCount }
-import ./pool { Role }
+import ./pool { Pips, Role }
 import ./session { Session }
 
 const names: List<Text> = ["Ann", "Bo", "Cy", "Dee"]
@@ -33,6 +33,7 @@ fn read_board(printed: Str) -> Board {
     [width, flow, ..] = cells.words().list() else panic("no numbers for {letter}")
     board.widths.push(if width == "sealed" { 0 } else { number(width) })
     board.flows.push(number(flow))
+    expect 2 * row.count("≈") + row.count("~") == number(flow)
 
     lifted = [1, 2, 3, 4, 5, 6].filter(weight => 0 <= number(flow) - 2 * weight <= 2)
     expect words_under(header, row, "lifts", "dancing").filter(word => word != "-").map(number)
@@ -104,10 +105,24 @@ fn last_line(game: Game) -> Text {
 }
 
 // Mostly a die that's on offer. Some of these moves are refused.
-fn any_move(edit rng: random.Rng, game: Game, stones_in_four: Int) -> Move {
+fn any_move(edit rng: random.Rng, game: Game, stones_in_five: Int) -> Move {
   pips = if rng.below(8) == 0 { rng.between(1, 6) } else { game.tray[rng.below(game.tray.size)] }
-  role: Role = if rng.below(4) < stones_in_four { :stone } else { :grain }
+  role: Role = if rng.below(5) < stones_in_five { :stone } else { :grain }
   Move { role, pips, vent: rng.below(6) }
+}
+
+// Why the rules forbid a move on this board, if they do.
+fn refusal(move: Move, board: Board, dice: [Pips]) -> Text? {
+  (letter, width) = (letters[move.vent], board.widths[move.vent])
+  if not dice.any(pips => pips == move.pips) { return "There's no {move.pips} among the dice.\n" }
+  if width == 0 { return "{letter} is sealed, and takes no more dice.\n" }
+  match move.role {
+    :grain if board.grains.count(grain => grain.vent == move.vent) == 3 =>
+      "{letter} already holds 3 grains.\n"
+    :stone if move.pips >= width and board.widths.sum() == width =>
+      "{letter} is the last open vent, and can't be sealed.\n"
+    else => none
+  }
 }
 
 // What a stone did to the water, from the boards on either side of it.
@@ -159,18 +174,19 @@ test "every board is true, and a preview and its move tell just how the next one
 ) {
   players: PlayerCount = each(2, 3, 4)
   var session = Session(names[..players], seed), rng = random.stream(seed, 1)
-  stones_in_four = rng.between(1, 3)
+  stones_in_five = rng.between(1, 4)
   var before = look(edit session)
   while not session.is_finished() {
     player = names[session.game.current_seat()]
-    move = any_move(edit rng, session.game, stones_in_four)
+    move = any_move(edit rng, session.game, stones_in_five)
     printed_board = session.respond("look")
     preview = session.respond("preview {move.text()}")
     expect session.respond("look") == printed_board
 
+    refused = refusal(move, before, session.game.tray)
     reply = session.respond(move.text())
-    if not preview.starts_with("If you play") {
-      expect reply == preview and session.respond("look") == printed_board
+    if refused is some(reason) {
+      expect preview == reason and reply == reason and session.respond("look") == printed_board
       continue
     }
 
@@ -256,12 +272,12 @@ fn expect_advice_to_match_previews(edit session: Session) {
 test "in every seat, the advice agrees with the previews and names a best vent" (seed: Int) {
   players: PlayerCount = each(2, 3, 4)
   var session = Session(names[..players], seed), rng = random.stream(seed, 1)
-  stones_in_four = rng.between(1, 3)
+  stones_in_five = rng.between(1, 4)
   while not session.is_finished() {
     expect_advice_to_match_previews(edit session)
     turn = session.game.turns_taken
     while session.game.turns_taken == turn {
-      _ = session.respond(any_move(edit rng, session.game, stones_in_four).text())
+      _ = session.respond(any_move(edit rng, session.game, stones_in_five).text())
     }
   }
 }
