@@ -158,8 +158,8 @@ pub fn Game.play(edit self, placement: Placement) -> Outcome {
   }
 
   // A move takes one turn, and a refused one costs nothing.
-  claim @player_count == old @player_count
   claim if succeeds { @turns_taken == old @turns_taken + 1 } else { identical(self, old self) }
+  claim @player_count == old @player_count
 
   outcome = @preview(placement)
   @pool = outcome.pool

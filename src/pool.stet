@@ -1,5 +1,5 @@
 // The pool: a spring, the grains on its vents, and what a placement does to them.
-import ./spring { Spring, Vent }
+import ./spring { Spring, Vent, vent_count }
 
 pub const grains_per_vent = 3
 pub const max_players = 4
@@ -24,7 +24,7 @@ pub type Pool { pub readonly spring: Spring, pub readonly grains: List<Grain> }
   claim every grain in @grains { motion(grain, @spring) != :washes_away }
 
   // A vent holds three grains at most.
-  claim every vent in 0..spring.vent_count { @grains.count(grain => grain.vent == vent) <= 3 }
+  claim every vent in 0..vent_count { @grains.count(grain => grain.vent == vent) <= 3 }
 
 pub fn weakest_lift(weight: Pips) -> Int { 2 * weight }
 pub fn strongest_lift(weight: Pips) -> Int { 2 * weight + 2 }
@@ -109,9 +109,8 @@ pub fn Pool.outcome(self, seat: Seat, placement: Placement) -> Outcome {
 
   grains = fates.filter(fate => fate.after != :washes_away).map(fate => fate.grain)
   prove fates.map(fate => fate.grain) == @grains + added(seat, placement)
-  prove every at in 0..6 { grains.count(grain => grain.vent == at) <= 3 } by {
+  prove every at in 0..vent_count { grains.count(grain => grain.vent == at) <= 3 } by {
     washing_adds_no_grains(fates, at)
-    count_join(@grains, added(seat, placement), grain => grain.vent == at)
   }
 
   Outcome { pool: Pool { spring, grains }, fates }
@@ -143,12 +142,12 @@ pub spec fn added(seat: Seat, placement: Placement) -> [Grain] {
 // Any die can be placed somewhere. While two vents are open, either takes a stone. The last open
 // vent has washed all of its grains away, so it has room for another.
 pub proof fn every_die_has_a_place(pool: Pool, pips: Pips) {
-  claim any vent in 0..spring.vent_count {
+  claim any vent in 0..vent_count {
     pool.allows(Placement { role: :stone, pips, vent })
       or pool.allows(Placement { role: :grain, pips, vent })
   }
 
-  vent = range_list(0, spring.vent_count).first_where(each => pool.spring.widths[each] > 0) else 0
+  vent = range_list(0, vent_count).first_where(each => pool.spring.widths[each] > 0) else 0
   if pool.spring.is_only_opening(vent) {
     prove every grain in pool.grains { grain.vent != vent }
   }

@@ -183,10 +183,13 @@ proof fn starved_side_starves_fork(
 
   claim is_starved(fork_queue(left, right), fork_queue(new_left, new_right), drops, new_drops)
 
+  // The fork was balanced before.
   fork_is_balanced(left, right, drops)
 
   // The other side is no easier than it was, so it can't have taken what the starved side lost.
   fork_is_balanced(new_left, new_right, new_drops)
+
+  // So the whole fork carries less.
   prove new_drops < drops
 }
 
