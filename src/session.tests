@@ -74,6 +74,13 @@ test "the dice on offer are weighed for the current player" {
   expect session.respond("weigh 1") == "There's no 1 among the dice.\n"
 }
 
+test "washing away isn't the best use of a grain that could rest" {
+  var session = Session(["Ann", "Bo"], 1137)
+  _ = session.respond("stone 6 b")
+  expect session.respond("preview grain 5 a").contains("Bo:5 on A washes away\n")
+  expect session.respond("weigh").contains("[5]  B: rests ")
+}
+
 test "the computer takes its turns as soon as a person has moved" {
   var session = Session(["Ann"], 1, computers: 1, skill: each(Skill.all))
   reply = session.respond("grain 5 f")
