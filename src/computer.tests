@@ -74,6 +74,32 @@ test "in every seat, gentle play takes a move that gains the most at once" (
   }
 }
 
+// The weight of the current player's grains that are gone once the move is really made.
+fn weight_lost(take game: Game, placement: Placement) -> Int {
+  seat = game.current_seat()
+  had = weight_in_pool(game, seat) + if placement.role == :grain { placement.pips } else { 0 }
+  _ = game.play(placement)
+  had - weight_in_pool(game, seat)
+}
+
+fn weight_in_pool(game: Game, seat: Seat) -> Int {
+  game.pool.grains.filter(grain => grain.owner == seat).sum(grain => grain.weight)
+}
+
+test "in every seat, gentle play never loses a grain for nothing" (
+  players: PlayerCount,
+  seed: Int,
+) {
+  var game = Game(players, seed)
+  while not game.is_over() {
+    chosen = choose(game, :gentle)
+    lead = lead_at_once(game, chosen)
+    as_good = legal_moves(game).filter(move => lead_at_once(game, move) == lead)
+    expect weight_lost(game, chosen) == as_good.map(move => weight_lost(game, move)).min()
+    _ = game.play(chosen)
+  }
+}
+
 test "in every seat, sharp play takes the move on its shortlist that does best over the round" {
   var game = Game(each(2, 3, 4), 7)
   while not game.is_over() {

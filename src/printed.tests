@@ -236,6 +236,14 @@ fn previewed_worth(edit session: Session, move: Move) -> (Text, Int?) {
   (if parts.is_empty() { "no change" } else { parts.join(", ") }, lead)
 }
 
+// The weight of the current player's grains that a preview says would wash away.
+fn previewed_loss(edit session: Session, move: Move) -> Int {
+  player = names[session.game.current_seat()]
+  preview = session.respond("preview {move.text()}")
+  lost = preview.lines().filter(line => line.ends_with("washes away"))
+  lost.filter_map(line => line.strip_prefix("  {player}:")).sum(rest => number(rest[..1]))
+}
+
 // The cells of an advice table, below its headings.
 fn advice_rows(printed: Str) -> List<List<Text>> {
   printed.lines()[2..].map(line => {
@@ -262,6 +270,14 @@ fn expect_advice_to_match_previews(edit session: Session) {
       if worths.filter_map(worth => worth.1).max() is some(most) {
         vent = letters.find(best.cut(':').0) else panic("{best} names no vent")
         expect best == "{letters[vent]}: {worths[vent].0}" and worths[vent].1 == most
+
+        // Following the advice never costs a grain for nothing.
+        loss = previewed_loss(edit session, Move { role, pips, vent })
+        for other in 0..6 {
+          if worths[other].1 == most {
+            expect loss <= previewed_loss(edit session, Move { role, pips, vent: other })
+          }
+        }
       } else {
         expect best == "-"
       }
