@@ -13,6 +13,7 @@ pub data Choice {
   own_gain: Int,
   rival_gain: Int,  // All of the other players' together.
   lead: Int,        // The change in the player's `lead`.
+  loss: Int,        // The weight of the player's grains that wash away.
   hope: Int,        // The weight of the player's resting grains that a small change would lift.
 }
 
@@ -61,6 +62,7 @@ pub fn choices(
       own_gain,
       rival_gain,
       lead: lead(outcome.pool, players, seat) - lead(pool, players, seat),
+      loss: loss(outcome, seat),
       hope: hope(outcome.pool, seat),
     })
   }
@@ -73,7 +75,7 @@ pub fn ranked(take unsorted: List<Choice>) -> List<Choice> {
   claim is_permutation(result, old unsorted)
   claim every choice in result { choice.lead <= result[0].lead }
 
-  unsorted.sort_by(choice => (-choice.lead, -choice.hope))
+  unsorted.sort_by(choice => (-choice.lead, choice.loss, -choice.hope))
   unsorted
 }
 
@@ -91,6 +93,12 @@ fn rival_income(pool: Pool, players: PlayerCount, seat: Seat) -> Int {
   }
 
   total
+}
+
+fn loss(outcome: Outcome, seat: Seat) -> Int {
+  outcome.fates.sum(fate => {
+    if fate.grain.owner == seat and fate.after == :washes_away { fate.grain.weight } else { 0 }
+  })
 }
 
 fn hope(pool: Pool, seat: Seat) -> Int {
