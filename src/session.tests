@@ -81,6 +81,13 @@ test "washing away isn't the best use of a grain that could rest" {
   expect session.respond("weigh").contains("[5]  B: rests ")
 }
 
+test "a stone that moves points from one rival to another isn't weighed as no change" {
+  var session = Session(["Ann", "Bo", "Cy", "Dee"], 374)
+  for line in ["s2f", "g3b", "s4e", "s3f", "g3e", "s3c", "s2e"] { _ = session.respond(line) }
+  expect session.respond("preview stone 5 f").ends_with("Ann 0→0, Bo 0→3, Cy 0→0, Dee 3→0\n")
+  expect session.respond("weigh 5").ends_with("  rivals +3 -3\n")
+}
+
 test "the computer takes its turns as soon as a person has moved" {
   var session = Session(["Ann"], 1, computers: 1, skill: each(Skill.all))
   reply = session.respond("grain 5 f")
