@@ -244,6 +244,17 @@ fn previewed_loss(edit session: Session, move: Move) -> Int {
   lost.filter_map(line => line.strip_prefix("  {player}:")).sum(rest => number(rest[..1]))
 }
 
+// Whether a preview says that any rival's points a turn would change.
+fn touches_a_rival(edit session: Session, move: Move) -> Bool {
+  player = names[session.game.current_seat()]
+  preview = session.respond("preview {move.text()}")
+  (_, some(points)) = preview.trim_end().cut_text("\n  Points a turn: ") else return false
+  points.split_text(", ").any(entry => {
+    words = entry.replace("→", " ").words().map(word => "{word}")
+    words[0] != player and words[1] != words[2]
+  })
+}
+
 // The cells of an advice table, below its headings.
 fn advice_rows(printed: Str) -> List<List<Text>> {
   printed.lines()[2..].map(line => {
@@ -265,6 +276,12 @@ fn expect_advice_to_match_previews(edit session: Session) {
       }
 
       expect by_vent.map(row => row[column]) == worths.map(worth => worth.0)
+
+      // The advice is silent about the rivals only if the move leaves each one's points alone.
+      for vent, row in by_vent {
+        expect row[column].contains("rivals")
+          == touches_a_rival(edit session, Move { role, pips, vent })
+      }
 
       best = best_uses[at][column]
       if worths.filter_map(worth => worth.1).max() is some(most) {
