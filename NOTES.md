@@ -28,5 +28,6 @@ SPEC.md is a short brief, so these were decided here. The owner may want them ot
 - Names have to differ by more than case, and can't be blank or have control characters.
 - The computer and `weigh` don't look at the dice of later rounds. `weigh` looks only at the move itself, and not at the replies.
 - The best move, for `weigh` and a gentle computer, gains the most points a turn on the average rival. Of equal ones, it's the one that washes away the least of the player's own grains, and then the one that leaves the most of them nearly dancing.
+- `weigh` adds the rivals' points together. If their gains and losses cancel, it shows both, as in `rivals +3 -3`.
 - An empty line shows the board again. The end of the input is the same as `quit`, and a game isn't saved.
 - The program exits with 2 for a bad command line, with 1 if it can't read or print, and otherwise with 0.

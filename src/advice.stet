@@ -1,6 +1,6 @@
 // Weighs the placements that a player could make. Nothing here sees the dice of later rounds.
 import ./game { PlayerCount }
-import ./pool { Outcome, Pips, Placement, Pool, Role, Seat, weakest_lift }
+import ./pool { Outcome, Pips, Placement, Pool, Role, Seat, max_players, weakest_lift }
 import ./spring { vent_count }
 
 // A resting grain is counted as hopeful if its vent is at most this many drops too weak.
@@ -90,6 +90,16 @@ fn rival_income(pool: Pool, players: PlayerCount, seat: Seat) -> Int {
   var total = 0
   for rival in 0..players {
     if rival != seat { total += pool.income(rival) }
+  }
+
+  total
+}
+
+// The points a turn that rivals gain between two pools, leaving out any rival who loses.
+pub fn rival_rise(before: Pool, after: Pool, seat: Seat) -> Int {
+  var total = 0
+  for rival in 0..max_players {
+    if rival != seat { total += max(after.income(rival) - before.income(rival), 0) }
   }
 
   total

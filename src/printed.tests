@@ -215,14 +215,15 @@ fn previewed_worth(edit session: Session, move: Move) -> (Text, Int?) {
   preview = session.respond("preview {move.text()}")
   (fates, some(points)) = preview.trim_end().cut_text("\n  Points a turn: ") else return ("-", none)
 
-  var own = 0, rivals = 0
+  var own = 0, rival_gains = List<Int>()
   for entry in points.split_text(", ") {
     [name, was, now] =
       entry.replace("→", " ").words().map(word => "{word}") else panic("bad points")
     gain = number(now) - number(was)
-    if name == names[session.game.current_seat()] { own += gain } else { rivals += gain }
+    if name == names[session.game.current_seat()] { own += gain } else { rival_gains.push(gain) }
   }
 
+  rivals = rival_gains.sum()
   lead = own * (session.game.player_count - 1) - rivals
   for verb in ["rests", "washes away"] {
     if move.role == :grain and fates.ends_with(verb) { return ("{verb}", lead) }
@@ -232,6 +233,9 @@ fn previewed_worth(edit session: Session, move: Move) -> (Text, Int?) {
   for (who, gain) in [("you", own), ("rivals", rivals)] {
     if gain != 0 { parts.push("{who} {if gain > 0 { "+" } else { "" }}{gain}") }
   }
+
+  lost = rival_gains.filter(gain => gain < 0).sum()
+  if rivals == 0 and lost < 0 { parts.push("rivals +{-lost} {lost}") }
 
   (if parts.is_empty() { "no change" } else { parts.join(", ") }, lead)
 }

@@ -2,7 +2,7 @@
 import unicode
 import ./advice { Choice }
 import ./game { Game, round_count }
-import ./pool { Fate, Grain, Motion, Outcome, Pips, Placement, Pool, Refusal, Role, motion }
+import ./pool { Fate, Grain, Motion, Outcome, Pips, Placement, Pool, Refusal, Role, Seat, motion }
 import ./spring { Channel, Vent }
 
 // The pipes are padded to this many columns, which is enough for three forks.
@@ -163,7 +163,7 @@ pub fn dice_advice(game: Game) -> Text {
     cells = Role.all.map(role => {
       ranked = advice.ranked(current_choices(game, role, pips))
       best = ranked.first() else return "-"
-      "{vent_letter(best.placement.vent)}: {worth_text(best)}"
+      "{vent_letter(best.placement.vent)}: {worth_text(best, game.pool, game.current_seat())}"
     })
 
     rows.push(["[{pips}]"] + cells)
@@ -179,7 +179,7 @@ pub fn vent_advice(game: Game, pips: Pips) -> Text {
   for vent in 0..spring.vent_count {
     cells = by_role.map(choices => {
       choice = choices.first_where(each => each.placement.vent == vent) else return "-"
-      worth_text(choice)
+      worth_text(choice, game.pool, game.current_seat())
     })
 
     rows.push(["{vent_letter(vent)}"] + cells)
@@ -202,13 +202,20 @@ fn advice_table(rows: [List<Text>]) -> Text {
   "The change in points a turn, until someone moves the water again:\n{unicode.format_table(rows, [])}"
 }
 
-fn worth_text(choice: Choice) -> Text {
+fn worth_text(choice: Choice, before: Pool, seat: Seat) -> Text {
   placed = choice.outcome.fates.first_where(fate => fate.before is none)
   if placed is some(fate) and fate.after != :dances { return fate_verb(none, fate.after) }
 
   var parts = List<Text>()
   if choice.own_gain != 0 { parts.push("you {signed(choice.own_gain)}") }
-  if choice.rival_gain != 0 { parts.push("rivals {signed(choice.rival_gain)}") }
+  if choice.rival_gain != 0 {
+    parts.push("rivals {signed(choice.rival_gain)}")
+  } else {
+    // What some rivals gain, the others lose.
+    moved = advice.rival_rise(before, choice.outcome.pool, seat)
+    if moved > 0 { parts.push("rivals +{moved} -{moved}") }
+  }
+
   if parts.is_empty() { "no change" } else { parts.join(", ") }
 }
 
