@@ -51,6 +51,12 @@ test "the rules give the ranges that the game uses" {
   expect session.respond("rules").words().list().join(" ").contains(ranges.join(" "))
 }
 
+test "the rules don't promise the water to the nearest vent, which may get none" {
+  var session = Session(["Ann", "Bo"], 12)
+  expect session.respond("preview stone 2 f").contains("Flows: A 7→8, F 5→4\n")
+  expect session.respond("rules").words().list().join(" ").contains("tend to gain the most")
+}
+
 test "the dice on offer are weighed for the current player" {
   var session = ann_and_bo()
   for line in ["grain 5 f", "grain 4 e"] { _ = session.respond(line) }
