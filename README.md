@@ -11,7 +11,7 @@ A dice game for two to four players, at the terminal. One branching spring feeds
 ## How to play
 On your turn, take one of the dice on offer, and play it on a vent.
 
-- **As a stone** (`stone 4 B`), it narrows the vent by its number, for good. The water goes to the other vents, and the nearest along the pipes gain the most.
+- **As a stone** (`stone 4 B`), it narrows the vent by its number, for good. The water goes to the other vents. Those that are wide, or near along the pipes, tend to gain the most, but a drop can go to any of them.
 - **As a grain** (`grain 4 B`), it weighs its number. A grain of weight w dances in a flow from 2w to 2w + 2. It rests in a weaker one, and washes away in a stronger one. A vent holds three grains.
 
 After every turn, no matter whose, each dancing grain scores its weight. A round goes around the table and back. The highest score after six rounds wins, or after four with four players.
@@ -56,7 +56,7 @@ These hold for any branching of the spring, any number of players and any run of
 - The gains that `weigh` works out are what the move would really do for the player whose turn it is, and for all of the rivals together. Picking the best and printing them is only tested.
 
 ## What's only tested
-- That each drop takes the easiest way, which is compared with a plain model, and that nearby vents gain the most, on one example.
+- That each drop takes the easiest way, which is compared with a plain model, and that near and wide vents gain the most on average, over 200 new springs.
 - The order of turns, for every turn at each size of table. The proofs take it as given.
 - The dice. Each is the seed's next roll however the game is played, and over 400 games the faces are about equally common in every round.
 - What's printed. In generated games for two, three and four players, each board and the last line are compared with the game, each preview, report and refusal with the boards around it, and the advice with the previews.

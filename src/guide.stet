@@ -26,7 +26,8 @@ pub const rules = """
   On your turn, take one of the dice and play it in one of two ways.
 
   A stone narrows a vent by its number, for good. The water that it holds back
-  goes to the other vents, and the nearest along the pipes gain the most. A vent
+  goes to the other vents. Those that are wide, or near along the pipes, tend to
+  gain the most, but a drop can go to any of them, so preview to be sure. A vent
   that's narrowed to nothing is sealed. The last open vent can't be sealed.
 
   A grain weighs its number, and sits on an open vent. A vent holds three.

@@ -22,7 +22,7 @@ pub type Channel = vent(Vent) | fork(Channel, Channel)
 // Every width divides this, so no resistance is rounded.
 const unit_resistance = 360_360
 
-// The pipes hold the water back too, which is why a stone helps the nearest vents the most.
+// The pipes hold the water back too, which is why a stone tends to help near vents the most.
 const pipe_resistance = unit_resistance / 30
 
 pub type Spring {

@@ -47,6 +47,38 @@ test "new springs have all three branchings, and every width from 10 to 15 at ev
   expect branchings.size == 3 and widths.size == 6 * 6
 }
 
+// What one of the other vents gained from a stone.
+data Gain { is_near: Bool, is_wide: Bool, drops: Int }
+
+fn mean_drops(gains: [Gain]) -> F64 { F64(gains.sum(gain => gain.drops)) / F64(gains.size) }
+
+test "on average, near vents gain more from a stone than far ones, and wide more than narrow" {
+  stone = each(1..=6)
+  var gains = List<Gain>()
+  for seed in 0..200 {
+    var rng = random.new(seed)
+    spring = Spring.random(edit rng)
+    :fork(left, _) = spring.channel else panic("a spring has six vents")
+    side = vents_of(left)
+    for vent in 0..6 {
+      after = spring.narrowed(vent, stone) else panic("other vents are open")
+      for other in 0..6 {
+        if other == vent { continue }
+        gains.push(Gain {
+          is_near: side.has(other) == side.has(vent),
+          is_wide: spring.widths[other] >= 13,
+          drops: after.flows[other] - spring.flows[other],
+        })
+      }
+    }
+  }
+
+  expect mean_drops(gains.filter(gain => gain.is_near))
+    > mean_drops(gains.filter(gain => not gain.is_near))
+  expect mean_drops(gains.filter(gain => gain.is_wide))
+    > mean_drops(gains.filter(gain => not gain.is_wide))
+}
+
 // The pressure that one more drop needs to get from the top of the channel out of this vent.
 fn way_out(channel: Channel, widths: Widths, flows: [Int], vent: Vent) -> Int {
   vents = vents_of(channel)
