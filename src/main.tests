@@ -98,3 +98,11 @@ test "a bad command line is refused" with scenarios {
     expect_refusal("Ann Bo --seed soon", "--seed")
   })
 }
+
+test "a zero-width space makes neither a name nor a different one" with scenarios {
+  with_tool(() => {
+    expect_refusal("Ann \u{200b}", "blank")
+    expect_refusal("Ann Ann\u{200b}", "the same name")
+    expect run_command("Eddy\u{200b}").stdout.contains(" 0, Brook 0\n")
+  })
+}
