@@ -106,3 +106,21 @@ test "a zero-width space makes neither a name nor a different one" with scenario
     expect run_command("Eddy\u{200b}").stdout.contains(" 0, Brook 0\n")
   })
 }
+
+test "no invisible character makes a name or a different one, wherever it's put" (
+  pick: u16,
+  place: u8,
+) with scenarios {
+  ranges = unicode.property_ranges("Default_Ignorable_Code_Point") else panic("it's a property")
+  range = ranges.chunks(2).list()[pick % (ranges.size / 2)]
+  unseen = Char.of(u32(range[0] + pick % (range[1] - range[0] + 1))) else panic("it's a Char")
+  at = place % 7
+  name = "{" Eddy "[..at]}{unseen}{" Eddy "[at..]}"
+  with_tool(() => {
+    expect_refusal("Ann ' {unseen} {unseen}'", "blank")
+    expect run_command("Eddy '{name}'").exit_code == 2
+    if not unseen.is_unsafe_to_print() {
+      expect run_command("'{name}'").stdout.contains("Score: {name} 0, Brook 0\n")
+    }
+  })
+}
