@@ -25,7 +25,7 @@ SPEC.md is a short brief, so these were decided here. The owner may want them ot
 - A round has two dice for each player and one more, which is thrown away. Each round starts one seat further on.
 - People sit in the order that they're named, and the computer's seats come after theirs.
 - Equal highest scores are a tie.
-- Names have to differ by more than case, and can't be blank or have control characters.
+- Names have to differ by more than case, and can't be blank or have control characters. Invisible characters, such as a zero-width space, don't count as a difference or as a name.
 - The computer and `weigh` don't look at the dice of later rounds. `weigh` looks only at the move itself, and not at the replies.
 - The best move, for `weigh` and a gentle computer, gains the most points a turn on the average rival. Of equal ones, it's the one that washes away the least of the player's own grains, and then the one that leaves the most of them nearly dancing.
 - `weigh` adds the rivals' points together. If their gains and losses cancel, it shows both, as in `rivals +3 -3`.

@@ -1,10 +1,9 @@
 // Reads the command line, and then passes lines between the terminal and the game.
 import cli
 import io
-import unicode
 import ./computer { Skill }
 import ./pool { max_players }
-import ./session { Session }
+import ./session { Session, name_key }
 
 // A dice game for two to four players. With no arguments, you play against the computer. Type
 // rules in the game to learn it.
@@ -16,8 +15,7 @@ data Options {
 }
   where 2 <= people(names).size + computer_count(names, computers) <= max_players,
     "a game has two to four players",
-    Set.of(names.map(name => unicode.name_key(name))).size == names.size,
-    "two players have the same name"
+    Set.of(names.map(name => name_key(name))).size == names.size, "two players have the same name"
 
 type Computers = Int where 0 <= it < max_players
 type Name = Text where is_name(it), "can't be blank or have control characters"
@@ -27,7 +25,7 @@ Options is cli.Cli {
 }
 
 fn is_name(text: Str) -> Bool {
-  not unicode.trim(text).is_empty() and not text.chars.any(char => char.is_unsafe_to_print())
+  not name_key(text).is_empty() and not text.chars.any(char => char.is_unsafe_to_print())
 }
 
 fn people(names: [Text]) -> List<Text> {

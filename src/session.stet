@@ -31,6 +31,16 @@ pub type Session {
 
 spec fn Session.awaits_person(self) -> Bool { @game.is_over() or @game.current_seat() < @people }
 
+// Names with the same key can't be told apart on the board, and one with an empty key is blank.
+pub fn name_key(name: Str) -> Text {
+  var visible = ""
+  for char in name.chars {
+    if not unicode.is_default_ignorable(char) { visible.push_char(char) }
+  }
+
+  unicode.name_key(visible)
+}
+
 pub fn Session.new(
   people: [Text],
   seed: Int,
@@ -42,8 +52,8 @@ pub fn Session.new(
   claim result.game.player_count == people.size + computers and result.skill == skill
   claim result.awaits_person() and not result.is_finished()
 
-  taken = people.map(name => unicode.name_key(name))
-  free = computer_names.filter(name => not taken.has(unicode.name_key(name)))
+  taken = people.map(name => name_key(name))
+  free = computer_names.filter(name => not taken.has(name_key(name)))
   names = people + free[..computers]
   Session { game: Game(names.size, seed), names, people: people.size, skill }
 }
