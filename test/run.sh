@@ -35,3 +35,9 @@ grep -q '^sand-dance: ' errors
 
 "$PROGRAM" --help > out
 expect_text usage
+
+# Help that can't be printed is reported like any other output.
+status=0
+"$PROGRAM" --help >&- 2> errors || status=$?
+test "$status" = 1 || { echo "expected exit code 1, but got $status"; exit 1; }
+grep -q '^sand-dance: ' errors
