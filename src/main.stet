@@ -49,8 +49,17 @@ fn play(options: Options) {
   io.write_stdout("To get this spring and these dice again, use --seed {seed}.\n")
 }
 
-fn main() -> u8 {
-  options = cli.read<Options>("sand-dance") catch e { return cli.report(e) }
-  play(options) catch e { return io.report(1, "sand-dance: {e}") }
+fn run() -> u8 {
+  options = cli.read<Options>("sand-dance", prints_help: false) catch e {
+    if e.reason != :help { return cli.report(e) }
+    for line in e.help { io.write_stdout("{line}\n") }
+    return 0
+  }
+
+  play(options)
   0
+}
+
+fn main() -> u8 {
+  run() catch e { io.report(1, "sand-dance: {e}") }
 }
