@@ -110,6 +110,11 @@ fn Session.obey(edit self, typed: Command) -> Text {
 
   claim @has_quit == (old @has_quit or typed == :quit)
 
+  // The preview that's shown is of the move that was typed, in the game as it stands.
+  claim if typed is :preview(placement) and @game.allows(placement) {
+    result == view.preview_report(placement, @game.pool, @game.preview(placement), @names)
+  }
+
   // `weigh` says nothing but the advice, which can't see the dice of later rounds.
   claim if typed is :weigh(die) {
     result == match die {

@@ -30,8 +30,8 @@ pub type Spring {
   pub readonly widths: Widths,
   pub readonly flows: [Int; vent_count],
 }
-  // The flows from all vents add up to the supply.
-  claim @flows.sum() == supply
+  // The flows from all vents add up to the supply that the rules give.
+  claim @flows.sum() == 36
   claim every vent in 0..vent_count { @flows[vent] >= 0 }
 
   // Some vent is open, and a sealed one gives no water.
