@@ -41,19 +41,19 @@ Here is `tmp/main --seed 1` after `grain 5 F` and the computer's replies:
 `lifts` has the weights that would dance on each vent, and `You:5` is your grain of weight 5.
 
 ## What's proved
-These hold for any branching of the spring, any number of players and any run of moves. A proof covers the calls that return, so it doesn't rule out a crash.
+These hold for any branching of the spring, two to four players and any run of moves. A proof covers the calls that return, so it doesn't rule out a crash.
 
 - The flows add up to the supply of 36, and a sealed vent gives no water.
 - Some vent is always open. A stone in an open vent is refused only if it would seal the last one, or its die isn't on offer.
 - Narrowing a vent never weakens another one, even by a drop of rounding, and never strengthens the vent itself.
-- A preview gives every grain's fate, and making the move does exactly that. Putting the preview and the board into text is only tested.
+- A preview gives every grain's fate after the move that was typed, and making the move does exactly that. Putting the preview and the board into text is only tested.
 - A vent never holds more than three grains, and within a round a move takes just the die that it names.
 - Everyone starts at 0. After a move, each player gains the weights of their dancing grains, and nothing else. The winners are exactly those with the highest score. Printing the scores and the last line is only tested.
 - Nothing but a legal move changes the game, so previews, advice and refused moves cost nothing.
 - A legal move is made just as it was typed, and only in a person's seat. The computer then plays its own seats, at the game's skill, until it's a person's turn again, and nothing else changes the game. Reading a typed line as a command, and taking the players and the skill from the command line, are only tested.
 - Until the game is over there's a die to take, and every die on offer has a legal use. The computer only chooses legal moves.
 - The computer's move, the replies to `weigh` and the board are the same whatever the dice of later rounds will be.
-- The gains that `weigh` works out are what the move would really do for the player whose turn it is, and for all of the rivals together. Picking the best and printing them is only tested.
+- The gains that `weigh` works out are what the move would really do for the player whose turn it is, and for all of the rivals together. Picking the best, noticing when the rivals' gains and losses cancel, and printing them are only tested.
 
 ## What's only tested
 - That each drop takes the easiest way, which is compared with a plain model, and that near and wide vents gain the most on average, over 200 new springs.
@@ -61,6 +61,7 @@ These hold for any branching of the spring, any number of players and any run of
 - The dice. Each is the seed's next roll however the game is played, and over 400 games the faces are about equally common in every round.
 - What's printed. In generated games for two, three and four players, each board and the last line are compared with the game, each preview, report and refusal with the boards around it, and the advice with the previews.
 - How well the computer plays. Each skill is compared with really playing its moves out, in every seat.
+- That neither `weigh` nor a gentle computer washes away the player's own grains when a move that's as good would keep them.
 - The command line, the end of the input and the exit codes.
 
 ## What's checked at run time
