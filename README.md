@@ -61,7 +61,7 @@ These hold for any branching of the spring, two to four players and any run of m
 - The dice. Each is the seed's next roll however the game is played, and over 400 games the faces are about equally common in every round.
 - What's printed. In generated games for two, three and four players, each board and the last line are compared with the game, each preview, report and refusal with the boards around it, and the advice with the previews.
 - How well the computer plays. Each skill is compared with really playing its moves out, in every seat.
-- That neither `weigh` nor a gentle computer washes away the player's own grains when a move that's as good would keep them.
+- That of the moves that score best, a gentle computer takes one that washes away the least of its own grains. `weigh` picks each die's best vent in the same way.
 - The command line, the end of the input and the exit codes.
 
 ## What's checked at run time
