@@ -108,6 +108,9 @@ pub spec fn Game.looks_like(self, other: Game) -> Bool {
   identical(self, Game { ..other, rng: @rng })
 }
 
+// A copy that can't give away the dice of later rounds, since it would roll other ones.
+pub fn Game.without_later_dice(self) -> Game { Game { ..self, rng: random.new(0) } }
+
 pub spec fn Game.allows(self, placement: Placement) -> Bool {
   @tray.has(placement.pips) and @pool.allows(placement)
 }

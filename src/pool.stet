@@ -8,7 +8,7 @@ pub type Pips = Int where 1 <= it <= 6
 pub type Seat = Int where 0 <= it < max_players
 pub type Role = grain | stone
 pub type Motion = rests | dances | washes_away
-pub type Refusal = not_on_offer | vent_is_sealed | vent_is_full | last_open_vent
+pub type Refusal = not_on_offer | vent_is_sealed | vent_is_full | last_open_vent | round_is_over
 
 pub data Placement { role: Role, pips: Pips, vent: Vent }
 pub data Grain { owner: Seat, weight: Pips, vent: Vent }

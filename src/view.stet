@@ -8,6 +8,8 @@ import ./spring { Channel, Vent }
 // The pipes are padded to this many columns, which is enough for three forks.
 const pipe_columns = 7
 
+const round_is_over = "The round is over by then.\n"
+
 pub fn vent_letter(vent: Vent) -> Str { "ABCDEF"[vent..=vent] }
 
 // The pool, the scores and the dice on offer.
@@ -151,6 +153,7 @@ pub fn refusal_text(refusal: Refusal, placement: Placement) -> Text {
     :vent_is_sealed => "{letter} is sealed, and takes no more dice.\n"
     :vent_is_full => "{letter} already holds {pool.grains_per_vent} grains.\n"
     :last_open_vent => "{letter} is the last open vent, and can't be sealed.\n"
+    :round_is_over => round_is_over
   }
 }
 

@@ -1,0 +1,37 @@
+// Tries the coming turns of a round on a copy of the game.
+import ./game { Game }
+import ./pool { Outcome, Placement, Pool, Refusal, Seat, max_players }
+
+pub data Turn { seat: Seat, placement: Placement, before: Pool, outcome: Outcome }
+
+// `at` is the move's position in its line, from 0.
+pub data RefusedMove { at: Size, refusal: Refusal }
+
+pub type Lookahead {
+  pub readonly turns: List<Turn> = [],
+  game: Game,  // As those turns leave it. If they end the round, its dice are made up.
+  round: Int,
+}
+
+// Takes the coming turns with these moves. Fails with the first RefusedMove.
+pub fn Lookahead.new(game: Game, moves: [Placement]) -> Lookahead {
+  var ahead = Lookahead { game: game.without_later_dice(), round: game.round() }
+  for at, placement in moves {
+    ahead.play(placement) catch refusal { fail RefusedMove { at, refusal } }
+  }
+
+  ahead
+}
+
+pub fn Lookahead.scores(self) -> [Int; max_players] { @game.scores }
+
+fn Lookahead.is_round_over(self) -> Bool { @game.is_over() or @game.round() != @round }
+
+fn Lookahead.play(edit self, placement: Placement) {
+  if @is_round_over() { fail Refusal.round_is_over }
+
+  seat = @game.current_seat()
+  before = @game.pool
+  outcome = @game.play(placement)
+  @turns.push(Turn { seat, placement, before, outcome })
+}
