@@ -2,7 +2,14 @@
 import ./pool { Pips, Placement, Role }
 import ./spring { Vent }
 
-pub type Command = place(Placement) | preview(Placement) | weigh(Pips?) | look | rules | help | quit
+pub type Command =
+  | place(Placement)
+  | preview(List<Placement>)
+  | weigh(Pips?)
+  | look
+  | rules
+  | help
+  | quit
 
 pub table Mistake | message: Str {
   unknown_command | "That isn't a command. Type help to list them."
@@ -12,12 +19,16 @@ pub table Mistake | message: Str {
   extra_words     | "That's more than the command takes. Type help to see how it goes."
 }
 
-// Case doesn't matter, and an empty line shows the board again. Fails with a Mistake.
+// A mistake in one of several moves. `at` is that move's position, from 0.
+pub data MistakenMove { at: Size, mistake: Mistake }
+
+// Case doesn't matter, and an empty line shows the board again. Fails with a Mistake or a
+// MistakenMove.
 pub fn parse(line: Str) -> Command {
   words = split_words(line.lower_ascii())
   [first, ..] = words else return :look
   if parse_role(first) is not none { return :place(parse_placement(words)) }
-  if first is "preview" | "p" { return :preview(parse_placement(words[1..])) }
+  if first is "preview" | "p" { return :preview(parse_moves(words[1..])) }
   if first is "weigh" | "w" { return :weigh(parse_optional_die(words[1..])) }
 
   command: Command = match first {
@@ -40,6 +51,22 @@ fn split_words(line: Str) -> List<Text> {
   }
 
   words
+}
+
+// A comma may be anywhere in a word, so the words are split again for each move.
+fn parse_moves(words: [Text]) -> List<Placement> {
+  line = words.join(" ")
+  var moves = List<Placement>()
+  for part in line.split(',') {
+    placement = parse_placement(split_words(part)) catch mistake {
+      if line.has(',') { fail MistakenMove { at: moves.size, mistake } }
+      fail mistake
+    }
+
+    moves.push(placement)
+  }
+
+  moves
 }
 
 fn parse_placement(words: [Text]) -> Placement {

@@ -3,7 +3,11 @@ import ./samples { grain, stone }
 expect parse(each("grain 4 B", "  GRAIN\t4  b ", "g 4 b", "g4b")) == :place(grain(4, 1))
 expect parse("stone 1 a") == :place(stone(1, 0))
 expect parse("s6f") == :place(stone(6, 5))
-expect parse(each("preview stone 3 C", "p s3c")) == :preview(stone(3, 2))
+expect parse(each("preview stone 3 C", "p s3c")) == :preview([stone(3, 2)])
+
+expect parse(each("preview stone 6 E, grain 5 F", "p s6e,g5f", "P S6E , g 5 f", "p s6e ,g5f"))
+  == :preview([stone(6, 4), grain(5, 5)])
+
 expect parse("weigh") == :weigh(none)
 expect parse(each("weigh 5", "w5")) == :weigh(5)
 expect parse(each("", "  ", "look", "l")) == :look
@@ -21,13 +25,29 @@ expect parse(
 expect parse(each("g 4", "g 4 g", "g 4 ab", "g 4 `", "g 4 é")) fails :bad_vent
 expect parse(each("g 4 a b", "quit now", "weigh 1 2")) fails :extra_words
 
+// The first move that can't be read is the one that's reported.
+expect parse(each("p ,", "p ,g5f", "p x, g9f")) fails MistakenMove { at: 0, mistake: :bad_role }
+
+expect parse(each("p g5f,", "p g5f,,g4e", "p g5f, ,")) fails MistakenMove {
+  at: 1,
+  mistake: :bad_role,
+}
+
+expect parse("p g5,f") fails MistakenMove { at: 0, mistake: :bad_vent }
+expect parse("p g5f, g4e, s6a s6b") fails MistakenMove { at: 2, mistake: :extra_words }
+
+// Only a line of moves has commas.
+expect parse(each("g5f,", "grain 5 F, stone 4 F")) fails :bad_vent
+expect parse("g5f , s4f") fails :extra_words
+expect parse(each(",", "look,", "preview,g5f")) fails :unknown_command
+
 test "every placement is read as it's typed, in full or by first letters" {
   (role, pips, vent) = (each(Role.all), each(1..=6), each(0..6))
   placement = Placement { role, pips, vent }
   letter = "ABCDEF"[vent..=vent]
   for typed in ["{role.name} {pips} {letter}", "{role.name[..1]}{pips}{letter.lower_ascii()}"] {
     expect parse(typed) == :place(placement)
-    expect parse("preview {typed}") == :preview(placement)
+    expect parse("preview {typed}") == :preview([placement])
   }
 }
 

@@ -12,6 +12,7 @@ pub const help = """
   grain 4 B          take a 4, and set it on vent B as a grain of weight 4
   stone 4 B          take a 4, and narrow vent B by 4
   preview stone 4 B  see what a move would do to every grain, without making it
+  preview s6e, g5f   the same for a line of moves: the coming turns, in order
   weigh              see the best grain and the best stone for each of the dice
   weigh 4            see what a 4 would be worth on each vent
   look               show the pool again

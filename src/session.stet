@@ -1,6 +1,6 @@
 // A game as a conversation: each line that's typed gets some lines in reply.
 import unicode
-import ./command { Command }
+import ./command { Command, Mistake, MistakenMove }
 import ./computer { Skill }
 import ./game { Game }
 import ./guide
@@ -74,7 +74,13 @@ pub fn Session.respond(edit self, line: Str) -> Text {
     identical(self, old self)
   }
 
-  typed = command.parse(line) catch mistake { return "{mistake.message}\n" }
+  typed = command.parse(line) catch failure {
+    return match failure {
+      Mistake(mistake) => "{mistake.message}\n"
+      MistakenMove(move) => view.about_move(move.at, "{move.mistake.message}\n")
+    }
+  }
+
   @obey(typed)
 }
 
@@ -111,7 +117,7 @@ fn Session.obey(edit self, typed: Command) -> Text {
   claim @has_quit == (old @has_quit or typed == :quit)
 
   // The preview that's shown is of the move that was typed, in the game as it stands.
-  claim if typed is :preview(placement) and @game.allows(placement) {
+  claim if typed is :preview([placement]) and @game.allows(placement) {
     result == view.preview_report(placement, @game.pool, @game.preview(placement), @names)
   }
 
@@ -130,13 +136,14 @@ fn Session.obey(edit self, typed: Command) -> Text {
       replies = @play_computers()
       "{report}{replies}\n{@situation()}"
     }
-    :preview(placement) => {
+    :preview([placement]) => {
       outcome = @game.preview(placement) catch refusal {
         return view.refusal_text(refusal, placement)
       }
 
       view.preview_report(placement, @game.pool, outcome, @names)
     }
+    :preview(moves) => view.line_preview(@game, moves, @names)
     :weigh(none) => view.dice_advice(@game)
     :weigh(some(pips)) if @game.tray.has(pips) => view.vent_advice(@game, pips)
     :weigh(some(pips)) => view.no_such_die(pips)

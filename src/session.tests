@@ -129,3 +129,110 @@ test "the computer plays its own seats at the skill that it was given, and each 
     expect session.game.turns_taken == game.turns_taken and session.game.pool == game.pool
   }
 }
+
+test "a preview of one move isn't numbered, and one of several is" {
+  var session = ann_and_bo()
+  board = session.respond("look")
+  expect session.respond("preview grain 5 F")
+    == "If you play grain 5 F:\n  Ann:5 on F dances\n  Points a turn: Ann 0→5, Bo 0→0\n"
+  expect session.respond("preview grain 5 F, stone 4 F") == """
+    1. Ann: grain 5 F
+      Ann:5 on F dances
+      Points a turn: Ann 0→5, Bo 0→0
+    2. Bo: stone 4 F
+      F narrows to 11. Flows: E 8→10, F 10→8
+      Ann:5 on F comes to rest
+      Points a turn: Ann 5→0, Bo 0→0
+    Score then: Ann 5, Bo 0
+
+    """
+  expect session.respond("look") == board
+}
+
+test "only the last move of a line lists the grains that don't change" {
+  var session = ann_and_bo()
+  expect session.respond("P G5F,s6e , g6f") == """
+    1. Ann: grain 5 F
+      Ann:5 on F dances
+      Points a turn: Ann 0→5, Bo 0→0
+    2. Bo: stone 6 E
+      E narrows to 7. Flows: C 4→5, E 8→5, F 10→12
+      Points a turn: Ann 5→5, Bo 0→0
+    3. Bo: grain 6 F
+      Ann:5 on F dances
+      Bo:6 on F dances
+      Points a turn: Ann 5→5, Bo 0→6
+    Score then: Ann 15, Bo 6
+
+    """
+}
+
+fn play_all(edit session: Session, moves: Str) {
+  for move in moves.words() { expect session.respond(move).contains(" played ") }
+}
+
+test "a line may end the round, but not go past it" {
+  var session = ann_and_bo()
+  preview = session.respond("preview g5f, g4e, s6d, s6e")
+  expect preview == """
+    1. Ann: grain 5 F
+      Ann:5 on F dances
+      Points a turn: Ann 0→5, Bo 0→0
+    2. Bo: grain 4 E
+      Bo:4 on E dances
+      Points a turn: Ann 5→5, Bo 0→4
+    3. Bo: stone 6 D
+      D narrows to 9. Flows: C 4→5, D 6→4, E 8→9
+      Points a turn: Ann 5→5, Bo 4→4
+    4. Ann: stone 6 E
+      E narrows to 7. Flows: A 4→5, E 9→6, F 10→12
+      Ann:5 on F dances
+      Bo:4 on E comes to rest
+      Points a turn: Ann 5→5, Bo 4→0
+    Score then: Ann 20, Bo 8
+
+    """
+  expect session.respond("preview g5f, g4e, s6d, s6e, g{each(1..=6)}f")
+    == "Move 5: The round is over by then.\n"
+
+  play_all(edit session, "g5f g4e s6d s6e")
+  expect session.respond("look")
+    .ends_with("Score: Ann 20 (+5 a turn), Bo 8\nDice:  [1] [1] [1] [3] [3]\nBo to play.\n")
+}
+
+fn first_reply(line: Str) -> Text {
+  var session = ann_and_bo()
+  board = session.respond("look")
+  reply = session.respond(line)
+  expect session.respond("look") == board
+  reply
+}
+
+// A bad line gets one message. A move that can't be read comes before one that would be refused.
+test first_reply {
+  "preview g5f, g5e"       => "Move 2: There's no 5 among the dice.\n"
+  "preview g1a, g2a"       => "Move 1: There's no 1 among the dice.\n"
+  "preview g1a, stone 7 B" => "Move 2: Name a die from 1 to 6, as in: grain 4 B, or weigh 4\n"
+  "preview g5f,"           => "Move 2: Say grain or stone, as in: preview stone 4 B\n"
+  "preview s6a, s4a, g6a"  => "Move 3: A is sealed, and takes no more dice.\n"
+  "grain 5 F, stone 4 F"   => "Name a vent from A to F, as in: grain 4 B\n"
+}
+
+// Only D and F are open, and Bo and then Ann have the dice 2, 3 and 3.
+fn two_vents_left() -> Session {
+  var session = ann_and_bo()
+  play_all(edit session, "s6a s4a s6b s5b s3c s3c s1c s1c s4c s3e s3e s3e s5e s6d s6f s3d s6f s4d")
+  session
+}
+
+test "a line can't seal the vent that its earlier moves leave as the last" {
+  var session = two_vents_left()
+  expect session.respond("preview s3f") == """
+    If you play stone 3 F:
+      F is sealed. Flows: D 14→36, F 22→0
+      Points a turn: Ann 0→0, Bo 0→0
+
+    """
+  expect session.respond("preview s2d, s3f")
+    == "Move 2: F is the last open vent, and can't be sealed.\n"
+}

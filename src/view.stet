@@ -2,6 +2,7 @@
 import unicode
 import ./advice { Choice }
 import ./game { Game, round_count }
+import ./lookahead { Lookahead, RefusedMove }
 import ./pool { Fate, Grain, Motion, Outcome, Pips, Placement, Pool, Refusal, Role, Seat, motion }
 import ./spring { Channel, Vent }
 
@@ -95,23 +96,52 @@ pub fn move_report(
   outcome: Outcome,
   names: [Text],
 ) -> Text {
-  changed = outcome.fates.filter(fate => fate.before != fate.after)
   "{player} played {placement_text(placement)}.\n"
     + water_report(placement, before, outcome.pool)
-    + changed.map(fate => fate_line(fate, names)).join("")
+    + fate_lines(changed(outcome.fates), names)
 }
 
 // Tells what a move would do to the water, to every grain and to everyone's points.
 pub fn preview_report(placement: Placement, before: Pool, outcome: Outcome, names: [Text]) -> Text {
-  var incomes = List<Text>()
-  for seat, name in names {
-    incomes.push("{name} {before.income(seat)}→{outcome.pool.income(seat)}")
-  }
-
   "If you play {placement_text(placement)}:\n"
     + water_report(placement, before, outcome.pool)
-    + outcome.fates.map(fate => fate_line(fate, names)).join("")
-    + "  Points a turn: {incomes.join(", ")}\n"
+    + fate_lines(outcome.fates, names)
+    + income_report(before, outcome.pool, names)
+}
+
+// Tells what the coming turns would do if they were these moves, or why they can't be.
+pub fn line_preview(game: Game, moves: [Placement], names: [Text]) -> Text {
+  ahead = Lookahead(game, moves) catch refused { return line_refusal_text(refused, moves) }
+  turns_report(ahead, names)
+}
+
+// The last turn lists every grain, and earlier ones just those that they change.
+fn turns_report(ahead: Lookahead, names: [Text]) -> Text {
+  var report = ""
+  for at, turn in ahead.turns {
+    fates = if at == ahead.turns.size - 1 {
+      turn.outcome.fates
+    } else {
+      changed(turn.outcome.fates)
+    }
+
+    report += "{at + 1}. {names[turn.seat]}: {placement_text(turn.placement)}\n"
+      + water_report(turn.placement, turn.before, turn.outcome.pool)
+      + fate_lines(fates, names)
+      + income_report(turn.before, turn.outcome.pool, names)
+  }
+
+  totals = List.filled_by(names.size, seat => "{names[seat]} {ahead.scores()[seat]}")
+  "{report}Score then: {totals.join(", ")}\n"
+}
+
+fn income_report(before: Pool, after: Pool, names: [Text]) -> Text {
+  var incomes = List<Text>()
+  for seat, name in names {
+    incomes.push("{name} {before.income(seat)}→{after.income(seat)}")
+  }
+
+  "  Points a turn: {incomes.join(", ")}\n"
 }
 
 // A placement as a player would type it.
@@ -132,6 +162,12 @@ fn water_report(placement: Placement, before: Pool, after: Pool) -> Text {
   opening = if width == 0 { "is sealed" } else { "narrows to {width}" }
   water = if changes.is_empty() { "No flow changes." } else { "Flows: {changes.join(", ")}" }
   "  {vent_letter(placement.vent)} {opening}. {water}\n"
+}
+
+fn changed(fates: [Fate]) -> List<Fate> { fates.filter(fate => fate.before != fate.after) }
+
+fn fate_lines(fates: [Fate], names: [Text]) -> Text {
+  fates.map(fate => fate_line(fate, names)).join("")
 }
 
 fn fate_line(fate: Fate, names: [Text]) -> Text {
@@ -156,6 +192,14 @@ pub fn refusal_text(refusal: Refusal, placement: Placement) -> Text {
     :round_is_over => round_is_over
   }
 }
+
+fn line_refusal_text(refused: RefusedMove, moves: [Placement]) -> Text {
+  message = refusal_text(refused.refusal, moves[refused.at])
+  if moves.size == 1 { message } else { about_move(refused.at, message) }
+}
+
+// Says which of several moves a message is about.
+pub fn about_move(at: Size, message: Str) -> Text { "Move {at + 1}: {message}" }
 
 pub fn no_such_die(pips: Pips) -> Text { "There's no {pips} among the dice.\n" }
 
