@@ -5,6 +5,7 @@ import ./spring { Vent }
 pub type Command =
   | place(Placement)
   | preview(List<Placement>)
+  | forecast(List<Placement>)
   | weigh(Pips?)
   | look
   | rules
@@ -29,6 +30,10 @@ pub fn parse(line: Str) -> Command {
   [first, ..] = words else return :look
   if parse_role(first) is not none { return :place(parse_placement(words)) }
   if first is "preview" | "p" { return :preview(parse_moves(words[1..])) }
+  if first is "forecast" | "f" {
+    return :forecast(if words.size == 1 { [] } else { parse_moves(words[1..]) })
+  }
+
   if first is "weigh" | "w" { return :weigh(parse_optional_die(words[1..])) }
 
   command: Command = match first {

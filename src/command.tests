@@ -8,6 +8,11 @@ expect parse(each("preview stone 3 C", "p s3c")) == :preview([stone(3, 2)])
 expect parse(each("preview stone 6 E, grain 5 F", "p s6e,g5f", "P S6E , g 5 f", "p s6e ,g5f"))
   == :preview([stone(6, 4), grain(5, 5)])
 
+expect parse(each("forecast", " F ")) == :forecast([])
+
+expect parse(each("forecast stone 6 E, grain 5 F", "f s6e,g5f"))
+  == :forecast([stone(6, 4), grain(5, 5)])
+
 expect parse("weigh") == :weigh(none)
 expect parse(each("weigh 5", "w5")) == :weigh(5)
 expect parse(each("", "  ", "look", "l")) == :look
@@ -26,7 +31,10 @@ expect parse(each("g 4", "g 4 g", "g 4 ab", "g 4 `", "g 4 é")) fails :bad_vent
 expect parse(each("g 4 a b", "quit now", "weigh 1 2")) fails :extra_words
 
 // The first move that can't be read is the one that's reported.
-expect parse(each("p ,", "p ,g5f", "p x, g9f")) fails MistakenMove { at: 0, mistake: :bad_role }
+expect parse(each("p ,", "f ,", "p ,g5f", "p x, g9f")) fails MistakenMove {
+  at: 0,
+  mistake: :bad_role,
+}
 
 expect parse(each("p g5f,", "p g5f,,g4e", "p g5f, ,")) fails MistakenMove {
   at: 1,

@@ -13,6 +13,8 @@ pub const help = """
   stone 4 B          take a 4, and narrow vent B by 4
   preview stone 4 B  see what a move would do to every grain, without making it
   preview s6e, g5f   the same for a line of moves: the coming turns, in order
+  forecast           guess every move to the end of the round
+  forecast s6e, g5f  start with a line of moves, and guess the rest
   weigh              see the best grain and the best stone for each of the dice
   weigh 4            see what a 4 would be worth on each vent
   look               show the pool again

@@ -1,4 +1,3 @@
-import ./computer
 import ./game { PlayerCount }
 import ./samples { grain, stone }
 

@@ -144,6 +144,7 @@ fn Session.obey(edit self, typed: Command) -> Text {
       view.preview_report(placement, @game.pool, outcome, @names)
     }
     :preview(moves) => view.line_preview(@game, moves, @names)
+    :forecast(moves) => view.forecast(@game, moves, @names)
     :weigh(none) => view.dice_advice(@game)
     :weigh(some(pips)) if @game.tray.has(pips) => view.vent_advice(@game, pips)
     :weigh(some(pips)) => view.no_such_die(pips)

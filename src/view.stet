@@ -115,6 +115,13 @@ pub fn line_preview(game: Game, moves: [Placement], names: [Text]) -> Text {
   turns_report(ahead, names)
 }
 
+// The same, going on to the end of the round with guesses.
+pub fn forecast(game: Game, moves: [Placement], names: [Text]) -> Text {
+  var ahead = Lookahead(game, moves) catch refused { return line_refusal_text(refused, moves) }
+  ahead.guess_the_rest()
+  turns_report(ahead, names)
+}
+
 // The last turn lists every grain, and earlier ones just those that they change.
 fn turns_report(ahead: Lookahead, names: [Text]) -> Text {
   var report = ""
@@ -125,7 +132,8 @@ fn turns_report(ahead: Lookahead, names: [Text]) -> Text {
       changed(turn.outcome.fates)
     }
 
-    report += "{at + 1}. {names[turn.seat]}: {placement_text(turn.placement)}\n"
+    note = if turn.is_guess { " (a guess)" } else { "" }
+    report += "{at + 1}. {names[turn.seat]}: {placement_text(turn.placement)}{note}\n"
       + water_report(turn.placement, turn.before, turn.outcome.pool)
       + fate_lines(fates, names)
       + income_report(turn.before, turn.outcome.pool, names)
