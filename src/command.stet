@@ -7,6 +7,7 @@ pub type Command =
   | preview(List<Placement>)
   | forecast(List<Placement>)
   | weigh(Pips?)
+  | weigh_after(Pips?, List<Placement>)
   | look
   | rules
   | help
@@ -34,7 +35,7 @@ pub fn parse(line: Str) -> Command {
     return :forecast(if words.size == 1 { [] } else { parse_moves(words[1..]) })
   }
 
-  if first is "weigh" | "w" { return :weigh(parse_optional_die(words[1..])) }
+  if first is "weigh" | "w" { return parse_weigh(words[1..]) }
 
   command: Command = match first {
     "look" | "l" => :look
@@ -80,6 +81,12 @@ fn parse_placement(words: [Text]) -> Placement {
   vent = parse_vent(words.get(2) else fail Mistake.bad_vent) else fail Mistake.bad_vent
   if words.size > 3 { fail Mistake.extra_words }
   Placement { role, pips, vent }
+}
+
+fn parse_weigh(words: [Text]) -> Command {
+  at = words.find_where(word => word is "after" | "a") else return :weigh(parse_optional_die(words))
+  die = parse_optional_die(words[..at])
+  :weigh_after(die, parse_moves(words[at + 1..]))
 }
 
 fn parse_optional_die(words: [Text]) -> Pips? {

@@ -15,13 +15,18 @@ expect parse(each("forecast stone 6 E, grain 5 F", "f s6e,g5f"))
 
 expect parse("weigh") == :weigh(none)
 expect parse(each("weigh 5", "w5")) == :weigh(5)
+expect parse(each("weigh after stone 6 A", "w a s6a")) == :weigh_after(none, [stone(6, 0)])
+
+expect parse(each("weigh 4 AFTER s6a, g5f", "w 4 a s6a,g5f", "w4a s6a ,g5f"))
+  == :weigh_after(4, [stone(6, 0), grain(5, 5)])
+
 expect parse(each("", "  ", "look", "l")) == :look
 expect parse(each("help", "?")) == :help
 expect parse("Rules") == :rules
 expect parse("quit") == :quit
 
 expect parse(each("dance", "4 b", "é")) fails :unknown_command
-expect parse(each("preview", "p 3 c")) fails :bad_role
+expect parse(each("preview", "p 3 c", "weigh after", "w 4 a")) fails :bad_role
 
 expect parse(
   each("grain", "g 0 a", "g 7 a", "g -1 a", "g b 4", "weigh 7", "g 99999999999999999999 a")
@@ -31,7 +36,7 @@ expect parse(each("g 4", "g 4 g", "g 4 ab", "g 4 `", "g 4 é")) fails :bad_vent
 expect parse(each("g 4 a b", "quit now", "weigh 1 2")) fails :extra_words
 
 // The first move that can't be read is the one that's reported.
-expect parse(each("p ,", "f ,", "p ,g5f", "p x, g9f")) fails MistakenMove {
+expect parse(each("p ,", "f ,", "w a ,", "p ,g5f", "p x, g9f")) fails MistakenMove {
   at: 0,
   mistake: :bad_role,
 }
@@ -43,6 +48,10 @@ expect parse(each("p g5f,", "p g5f,,g4e", "p g5f, ,")) fails MistakenMove {
 
 expect parse("p g5,f") fails MistakenMove { at: 0, mistake: :bad_vent }
 expect parse("p g5f, g4e, s6a s6b") fails MistakenMove { at: 2, mistake: :extra_words }
+
+// The die to weigh isn't one of the moves.
+expect parse(each("w 7 a g5f, x", "w g5a, g4e")) fails :bad_die
+expect parse("w 4 5 a g5f, x") fails :extra_words
 
 // Only a line of moves has commas.
 expect parse(each("g5f,", "grain 5 F, stone 4 F")) fails :bad_vent

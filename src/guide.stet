@@ -17,10 +17,12 @@ pub const help = """
   forecast s6e, g5f  start with a line of moves, and guess the rest
   weigh              see the best grain and the best stone for each of the dice
   weigh 4            see what a 4 would be worth on each vent
+  weigh after s6e    advise whoever would play next, after a line of moves
+  weigh 4 after s6e  the same, for a 4
   look               show the pool again
   rules              explain the game
   quit               leave the game
-  First letters will do, as in g4b or p s4b.
+  First letters will do, as in g4b, p s4b or w 4 a s6e,g5f.
 
   """
 

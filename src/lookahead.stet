@@ -34,6 +34,11 @@ pub fn Lookahead.guess_the_rest(edit self) {
 
 pub fn Lookahead.scores(self) -> [Int; max_players] { @game.scores }
 
+// The game that the next player would face, or none if the round is over by then.
+pub fn Lookahead.next_turn(self) -> Game? {
+  if @is_round_over() { none } else { @game }
+}
+
 fn Lookahead.is_round_over(self) -> Bool { @game.is_over() or @game.round() != @round }
 
 fn Lookahead.play(edit self, placement: Placement, is_guess: Bool) {

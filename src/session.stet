@@ -148,6 +148,7 @@ fn Session.obey(edit self, typed: Command) -> Text {
     :weigh(none) => view.dice_advice(@game)
     :weigh(some(pips)) if @game.tray.has(pips) => view.vent_advice(@game, pips)
     :weigh(some(pips)) => view.no_such_die(pips)
+    :weigh_after(die, moves) => view.advice_after(@game, moves, die, @names)
     :look => @situation()
     :rules => guide.rules
     :help => guide.help

@@ -44,6 +44,16 @@ test "help lists every command" {
   expect listed.has(each("grain", "stone", "preview", "forecast", "weigh", "look", "rules", "quit"))
 }
 
+test "help shows each way to look ahead" {
+  var session = ann_and_bo()
+  help = session.respond("help")
+  for form in [
+    "preview s6e, g5f", "forecast", "forecast s6e, g5f", "weigh after s6e", "weigh 4 after s6e",
+  ] {
+    expect help.contains("\n{form}  ") and session.respond(form).contains("Bo")
+  }
+}
+
 test "the rules give the ranges that the game uses" {
   ranges =
     [1, 2, 3, 4, 5, 6].map(weight => "{pool.weakest_lift(weight)}-{pool.strongest_lift(weight)}")
@@ -211,15 +221,19 @@ fn first_reply(line: Str) -> Text {
 
 // A bad line gets one message. A move that can't be read comes before one that would be refused.
 test first_reply {
-  "preview g5f, g5e"            => "Move 2: There's no 5 among the dice.\n"
-  "preview g1a, g2a"            => "Move 1: There's no 1 among the dice.\n"
-  "preview g1a, stone 7 B"      => "Move 2: Name a die from 1 to 6, as in: grain 4 B, or weigh 4\n"
-  "preview g5f,"                => "Move 2: Say grain or stone, as in: preview stone 4 B\n"
-  "preview s6a, s4a, g6a"       => "Move 3: A is sealed, and takes no more dice.\n"
-  "forecast g5f g4e"            => "That's more than the command takes. Type help to see how it goes.\n"
-  "forecast g1a"                => "There's no 1 among the dice.\n"
-  "forecast g6a, g6a, g6a, g4a" => "Move 4: A already holds 3 grains.\n"
-  "grain 5 F, stone 4 F"        => "Name a vent from A to F, as in: grain 4 B\n"
+  "preview g5f, g5e"                    => "Move 2: There's no 5 among the dice.\n"
+  "preview g1a, g2a"                    => "Move 1: There's no 1 among the dice.\n"
+  "preview g1a, stone 7 B"              => "Move 2: Name a die from 1 to 6, as in: grain 4 B, or weigh 4\n"
+  "preview g5f,"                        => "Move 2: Say grain or stone, as in: preview stone 4 B\n"
+  "preview s6a, s4a, g6a"               => "Move 3: A is sealed, and takes no more dice.\n"
+  "forecast g5f g4e"                    => "That's more than the command takes. Type help to see how it goes.\n"
+  "forecast g1a"                        => "There's no 1 among the dice.\n"
+  "forecast g6a, g6a, g6a, g4a"         => "Move 4: A already holds 3 grains.\n"
+  "weigh after"                         => "Say grain or stone, as in: preview stone 4 B\n"
+  "weigh after g1a"                     => "There's no 1 among the dice.\n"
+  "weigh 1 after g5f, g5e"              => "Move 2: There's no 5 among the dice.\n"
+  "weigh after g5f, g4e, s6d, s6e, g6f" => "Move 5: The round is over by then.\n"
+  "grain 5 F, stone 4 F"                => "Name a vent from A to F, as in: grain 4 B\n"
 }
 
 // Only D and F are open, and Bo and then Ann have the dice 2, 3 and 3.
@@ -353,4 +367,81 @@ test "the game's last round is forecast like any other" {
 
   play_all(edit session, "s3c")
   expect session.respond("g4b").ends_with("Score: You 63, Eddy 38\nYou won with 63 points.\n")
+}
+
+test "advice after a line is for whoever would play next, by name" {
+  var session = ann_and_bo()
+  expect session.respond("weigh after grain 5 F") == """
+    Then Bo would choose from [4] [6] [6] [6].
+    The change in points a turn, until someone moves the water again:
+    die  best as a grain  best as a stone
+    [4]  E: Bo +4         F: rivals -5
+    [6]  F: rests         F: rivals -5
+
+    """
+
+  play_all(edit session, "g5f")
+  expect session.respond("weigh after stone 6 E") == """
+    Then Bo would choose from [4] [6] [6].
+    The change in points a turn, until someone moves the water again:
+    die  best as a grain  best as a stone
+    [4]  C: rests         E: rivals -5
+    [6]  F: Bo +6         E: rivals -5
+
+    """
+  expect session.respond("w 6 a s6e") == """
+    Then Bo would choose from [4] [6] [6].
+    The change in points a turn, until someone moves the water again:
+    vent  grain 6  stone 6
+    A     rests    no change
+    B     rests    no change
+    C     rests    no change
+    D     rests    no change
+    E     rests    rivals -5
+    F     Bo +6    rivals -5
+
+    """
+  expect session.respond("weigh 4 after stone 4 F") == "There's no 4 among the dice.\n"
+  expect session.respond("weigh") == """
+    The change in points a turn, until someone moves the water again:
+    die  best as a grain  best as a stone
+    [4]  E: you +4        F: rivals -5
+    [6]  F: rests         F: rivals -5
+
+    """
+}
+
+test "the columns of advice make room for a long name" {
+  var session = Session(["Ann", "young Bartholomew"], 1)
+  expect session.respond("w a g5f").ends_with("""
+    die  best as a grain          best as a stone
+    [4]  E: young Bartholomew +4  F: rivals -5
+    [6]  F: rests                 F: rivals -5
+
+    """)
+}
+
+test "advice after a line meets the vents that it sealed" {
+  var session = two_vents_left()
+  expect session.respond("weigh 3 after s2d") == """
+    Then Ann would choose from [3] [3].
+    The change in points a turn, until someone moves the water again:
+    vent  grain 3      stone 3
+    A     -            -
+    B     -            -
+    C     -            -
+    D     -            -
+    E     -            -
+    F     washes away  -
+
+    """
+}
+
+test "there's no advice after the end of a round, not even that a die is missing" {
+  die = each("", "1", "2", "3", "4", "5", "6")
+  expect first_reply("weigh {die} after g5f, g4e, s6d, s6e") == "The round is over by then.\n"
+
+  var session = Session(["You"], 3, computers: 1)
+  play_all(edit session, "g5f s5e s1e g5f g4a g6a s2c g4b s2c s6e")
+  expect session.respond("weigh {die} after s3c, g4b, s2b") == "The round is over by then.\n"
 }

@@ -19,10 +19,11 @@ pub fn board(game: Game, names: [Text]) -> Text {
   if game.is_over() { return "The pool at the end\n{picture}{scores(game, names)}" }
 
   order = game.seats_to_play().map(seat => names[seat]).join(", ")
-  dice = game.tray.map(pips => "[{pips}]").join(" ")
   "Round {game.round()} of {round_count(game.player_count)}. Still to play: {order}\n"
-    + "{picture}{scores(game, names)}Dice:  {dice}\n"
+    + "{picture}{scores(game, names)}Dice:  {dice_text(game.tray)}\n"
 }
+
+fn dice_text(tray: [Pips]) -> Text { tray.map(pips => "[{pips}]").join(" ") }
 
 fn scores(game: Game, names: [Text]) -> Text {
   var parts = List<Text>()
@@ -211,14 +212,29 @@ pub fn about_move(at: Size, message: Str) -> Text { "Move {at + 1}: {message}" }
 
 pub fn no_such_die(pips: Pips) -> Text { "There's no {pips} among the dice.\n" }
 
-// The best use of each die on offer, as a grain and as a stone.
-pub fn dice_advice(game: Game) -> Text {
+// The advice for whoever would play after these moves, about one die or all of them.
+pub fn advice_after(game: Game, moves: [Placement], die: Pips?, names: [Text]) -> Text {
+  ahead = Lookahead(game, moves) catch refused { return line_refusal_text(refused, moves) }
+  next = ahead.next_turn() else return round_is_over
+  player = names[next.current_seat()]
+  weighed = match die {
+    none => dice_advice(next, player)
+    some(pips) if next.tray.has(pips) => vent_advice(next, pips, player)
+    some(pips) => return no_such_die(pips)
+  }
+
+  "Then {player} would choose from {dice_text(next.tray)}.\n{weighed}"
+}
+
+// The best use of each die on offer, as a grain and as a stone. `player` is what to call the
+// current player.
+pub fn dice_advice(game: Game, player: Str = "you") -> Text {
   var rows: List<List<Text>> = [["die", "best as a grain", "best as a stone"]]
   for pips in Set.of(game.tray) {
     cells = Role.all.map(role => {
       ranked = advice.ranked(current_choices(game, role, pips))
       best = ranked.first() else return "-"
-      "{vent_letter(best.placement.vent)}: {worth_text(best, game.pool, game.current_seat())}"
+      "{vent_letter(best.placement.vent)}: {worth_text(best, game.pool, game.current_seat(), player)}"
     })
 
     rows.push(["[{pips}]"] + cells)
@@ -228,13 +244,13 @@ pub fn dice_advice(game: Game) -> Text {
 }
 
 // What one die would be worth on each vent.
-pub fn vent_advice(game: Game, pips: Pips) -> Text {
+pub fn vent_advice(game: Game, pips: Pips, player: Str = "you") -> Text {
   var rows: List<List<Text>> = [["vent", "grain {pips}", "stone {pips}"]]
   by_role = Role.all.map(role => current_choices(game, role, pips))
   for vent in 0..spring.vent_count {
     cells = by_role.map(choices => {
       choice = choices.first_where(each => each.placement.vent == vent) else return "-"
-      worth_text(choice, game.pool, game.current_seat())
+      worth_text(choice, game.pool, game.current_seat(), player)
     })
 
     rows.push(["{vent_letter(vent)}"] + cells)
@@ -257,12 +273,12 @@ fn advice_table(rows: [List<Text>]) -> Text {
   "The change in points a turn, until someone moves the water again:\n{unicode.format_table(rows, [])}"
 }
 
-fn worth_text(choice: Choice, before: Pool, seat: Seat) -> Text {
+fn worth_text(choice: Choice, before: Pool, seat: Seat, player: Str) -> Text {
   placed = choice.outcome.fates.first_where(fate => fate.before is none)
   if placed is some(fate) and fate.after != :dances { return fate_verb(none, fate.after) }
 
   var parts = List<Text>()
-  if choice.own_gain != 0 { parts.push("you {signed(choice.own_gain)}") }
+  if choice.own_gain != 0 { parts.push("{player} {signed(choice.own_gain)}") }
   if choice.rival_gain != 0 {
     parts.push("rivals {signed(choice.rival_gain)}")
   } else {
