@@ -148,3 +148,24 @@ test "other dice in later rounds change neither the computer's move nor the advi
     _ = game.play(computer.choose(game, :gentle))
   }
 }
+
+test "other dice in later rounds change nothing that looking ahead shows" {
+  players: PlayerCount = each(2, 3, 4)
+  names: List<Text> = ["Ann", "Bo", "Cy", "Dee"]
+  game = Game(players, 5)
+  other = Game { ..game, rng: random.new(1) }
+  var played = copy game, moves = List<Placement>()
+
+  // The last lines go on into the next round, with dice that it really has.
+  for _ in 0..2 * players + 2 {
+    moves.push(computer.choose(played, :gentle))
+    _ = played.play(moves[moves.size - 1])
+    seated = names[..players]
+    expect view.line_preview(game, moves, seated) == view.line_preview(other, moves, seated)
+    expect view.forecast(game, moves, seated) == view.forecast(other, moves, seated)
+    for die in 0..=6 {
+      expect view.advice_after(game, moves, Pips.of(die), seated)
+        == view.advice_after(other, moves, Pips.of(die), seated)
+    }
+  }
+}

@@ -27,6 +27,12 @@ test "$(grep -c ' played ' out)" = 24
 expect_text 'The pool at the end'
 test "$(grep -c ' played ' out)" = 32
 
+# The longest forecast, and a line that's far longer than any round.
+{ echo forecast; printf 'preview g3a'; yes ',g3a,g3a,s5a,g5b,g5b,s6b,s1b' | head -n 30000 | tr -d '\n'; echo; } > lines
+"$PROGRAM" --computers 3 --skill sharp --seed 2 < lines > out
+test "$(grep -c ' (a guess)$' out)" = 8
+expect_text 'Move 9: The round is over by then.'
+
 # A folder can't be read as input.
 status=0
 "$PROGRAM" < . > out 2> errors || status=$?
