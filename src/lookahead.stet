@@ -1,9 +1,11 @@
 // Tries the coming turns of a round on a copy of the game.
 import ./computer
 import ./game { Game }
-import ./pool { Outcome, Placement, Pool, Refusal, Seat, max_players }
+import ./pool { Outcome, Placement, Refusal, max_players }
 
-pub data Turn { seat: Seat, placement: Placement, is_guess: Bool, before: Pool, outcome: Outcome }
+part proofs/lookahead
+
+pub data Turn { before: Game, placement: Placement, is_guess: Bool, outcome: Outcome }
 
 // `at` is the move's position in its line, from 0.
 pub data RefusedMove { at: Size, refusal: Refusal }
@@ -13,9 +15,26 @@ pub type Lookahead {
   game: Game,  // As those turns leave it. If they end the round, its dice are made up.
   round: Int,
 }
+  // Each turn is a legal one of this round, and the next carries on from it.
+  claim every at, turn in @turns {
+    turn.before.round() == @round
+      and turn.before.allows(turn.placement)
+      and turn.outcome == turn.before.preview(turn.placement)
+      and identical(@game_at(at + 1), played(turn.before, turn.placement))
+  }
 
 // Takes the coming turns with these moves. Fails with the first RefusedMove.
 pub fn Lookahead.new(game: Game, moves: [Placement]) -> Lookahead {
+  // It starts from the game as it stands, and its turns are just these moves.
+  claim if succeeds {
+    result.game_at(0).looks_like(game) and result.round == game.round()
+  }
+
+  claim if succeeds {
+    result.turns.size == moves.size
+      and every at, turn in result.turns { turn.placement == moves[at] and not turn.is_guess }
+  }
+
   var ahead = Lookahead { game: game.without_later_dice(), round: game.round() }
   for at, placement in moves {
     ahead.play(placement, is_guess: false) catch refusal { fail RefusedMove { at, refusal } }
@@ -26,6 +45,17 @@ pub fn Lookahead.new(game: Game, moves: [Placement]) -> Lookahead {
 
 // Takes the rest of the round's turns as a gentle computer would.
 pub fn Lookahead.guess_the_rest(edit self) {
+  // It reaches the end of the round, keeps the turns that it had, and marks the rest as guesses.
+  claim @is_round_over() and @round == old @round
+  claim identical(@game_at(0), (old self).game_at(0))
+  claim @turns.size >= (old @turns).size and every at, turn in @turns {
+    if at < (old @turns).size {
+      identical(turn, (old @turns)[at])
+    } else {
+      turn.is_guess and turn.placement == computer.choose(turn.before, :gentle)
+    }
+  }
+
   while not @is_round_over() {
     placement = computer.choose(@game, :gentle)
     @play(placement, is_guess: true) catch _ { panic("the computer chooses among legal moves") }
@@ -42,10 +72,11 @@ pub fn Lookahead.next_turn(self) -> Game? {
 fn Lookahead.is_round_over(self) -> Bool { @game.is_over() or @game.round() != @round }
 
 fn Lookahead.play(edit self, placement: Placement, is_guess: Bool) {
+  claim succeeds == (not (old self).is_round_over() and (old @game).allows(placement))
+
   if @is_round_over() { fail Refusal.round_is_over }
 
-  seat = @game.current_seat()
-  before = @game.pool
+  before = @game
   outcome = @game.play(placement)
-  @turns.push(Turn { seat, placement, is_guess, before, outcome })
+  @turns.push(Turn { before, placement, is_guess, outcome })
 }

@@ -4,7 +4,7 @@ import ./samples { grain, stone }
 // With seed 1, two players have the dice 4, 5, 6, 6 and 6.
 test "each move is the next player's, and scores with the grains that the earlier ones left" {
   ahead = Lookahead(Game(2, 1), [grain(5, 5), stone(6, 4), grain(6, 5)])
-  expect ahead.turns.map(turn => turn.seat) == [0, 1, 1]
+  expect ahead.turns.map(turn => turn.before.current_seat()) == [0, 1, 1]
   expect ahead.scores() == [15, 6, 0, 0]
 }
 

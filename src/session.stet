@@ -84,26 +84,32 @@ pub fn Session.respond(edit self, line: Str) -> Text {
   @obey(typed)
 }
 
+spec fn looks_ahead(typed: Command) -> Bool {
+  typed is :preview(_) | :forecast(_) | :weigh_after(_, _)
+}
+
 fn Session.obey(edit self, typed: Command) -> Text {
   // Nothing but a legal move changes the game.
   claim identical(@game, old @game)
     or (typed is :place(placement) and (old @game).allows(placement))
 
   // The first move is the one that was typed. Each one after it carries on from the last, is for
-  // one of the computer's seats, and is the one that the computer chooses at its skill.
+  // one of the computer's seats, and is the one that the computer chooses at its skill. Looking
+  // ahead also makes moves, but the claim above shows that they're only made on a copy.
   claim before Game.play(game, placement) {
-    if Game.play never called {
-      identical(game, old @game) and typed == :place(placement)
-    } else {
-      last Game.play(previous) returned _
-        and identical(game, previous)
-        and game.current_seat() >= old @people
-        and placement == computer.choose(game, old @skill)
-    }
+    looks_ahead(typed)
+      or if Game.play never called {
+        identical(game, old @game) and typed == :place(placement)
+      } else {
+        last Game.play(previous) returned _
+          and identical(game, previous)
+          and game.current_seat() >= old @people
+          and placement == computer.choose(game, old @skill)
+      }
   }
 
   // The game is left just as those moves left it.
-  claim if Game.play returned _ {
+  claim if not looks_ahead(typed) and Game.play returned _ {
     last Game.play(after) returned _ and identical(@game, after)
   } else {
     identical(@game, old @game)
@@ -119,6 +125,15 @@ fn Session.obey(edit self, typed: Command) -> Text {
   // The preview that's shown is of the move that was typed, in the game as it stands.
   claim if typed is :preview([placement]) and @game.allows(placement) {
     result == view.preview_report(placement, @game.pool, @game.preview(placement), @names)
+  }
+
+  // Looking ahead starts from the game as it stands, and says nothing more than these, which can't
+  // see the dice of later rounds.
+  claim match typed {
+    :preview(moves) if moves.size != 1 => result == view.line_preview(@game, moves, @names)
+    :forecast(moves) => result == view.forecast(@game, moves, @names)
+    :weigh_after(die, moves) => result == view.advice_after(@game, moves, die, @names)
+    else => true
   }
 
   // `weigh` says nothing but the advice, which can't see the dice of later rounds.

@@ -134,10 +134,10 @@ fn turns_report(ahead: Lookahead, names: [Text]) -> Text {
     }
 
     note = if turn.is_guess { " (a guess)" } else { "" }
-    report += "{at + 1}. {names[turn.seat]}: {placement_text(turn.placement)}{note}\n"
-      + water_report(turn.placement, turn.before, turn.outcome.pool)
+    report += "{at + 1}. {names[turn.before.current_seat()]}: {placement_text(turn.placement)}{note}\n"
+      + water_report(turn.placement, turn.before.pool, turn.outcome.pool)
       + fate_lines(fates, names)
-      + income_report(turn.before, turn.outcome.pool, names)
+      + income_report(turn.before.pool, turn.outcome.pool, names)
   }
 
   totals = List.filled_by(names.size, seat => "{names[seat]} {ahead.scores()[seat]}")
@@ -302,9 +302,29 @@ pub fn result_line(game: Game, names: [Text]) -> Text {
 }
 
 // The advice and the board are the same whatever the dice of later rounds will be.
-pub proof fn later_dice_are_hidden(game: Game, other: Game, names: [Text], pips: Pips) {
+pub proof fn later_dice_are_hidden(
+  game: Game,
+  other: Game,
+  names: [Text],
+  pips: Pips,
+  player: Str,
+) {
   require game.looks_like(other)
-  claim dice_advice(game) == dice_advice(other)
-  claim vent_advice(game, pips) == vent_advice(other, pips)
+  claim dice_advice(game, player) == dice_advice(other, player)
+  claim vent_advice(game, pips, player) == vent_advice(other, pips, player)
   claim board(game, names) == board(other, names)
+}
+
+// So is all that looking ahead prints, even for a bad line.
+pub proof fn looking_ahead_hides_later_dice(
+  game: Game,
+  other: Game,
+  moves: [Placement],
+  die: Pips?,
+  names: [Text],
+) {
+  require game.looks_like(other)
+  claim line_preview(game, moves, names) == line_preview(other, moves, names)
+  claim forecast(game, moves, names) == forecast(other, moves, names)
+  claim advice_after(game, moves, die, names) == advice_after(other, moves, die, names)
 }
