@@ -40,26 +40,53 @@ Here is `tmp/main --seed 1` after `grain 5 F` and the computer's replies:
 
 `lifts` has the weights that would dance on each vent, and `You:5` is your grain of weight 5.
 
+## Looking ahead
+A line of moves has commas between them, as in `stone 6 E, grain 5 F` or `s6e,g5f`. They're the coming turns in the order of "Still to play", whoever's they are, and can go as far as the end of the round. Looking ahead costs nothing, and real moves are still made one at a time.
+
+- **`preview LINE`** shows what each move would do, and the scores by then.
+- **`forecast LINE`** (`f`) goes on to the end of the round. It fills each remaining turn, yours too, with a gentle computer's move, and marks it `(a guess)`. `forecast` alone guesses every move.
+- **`weigh after LINE`** and **`weigh 4 after LINE`** (`w a`, `w 4 a`) advise whoever would play next.
+
+Here is the start of `tmp/main Ann Bo --seed 1`:
+
+    preview grain 5 F, stone 4 F
+    1. Ann: grain 5 F
+      Ann:5 on F dances
+      Points a turn: Ann 0→5, Bo 0→0
+    2. Bo: stone 4 F
+      F narrows to 11. Flows: E 8→10, F 10→8
+      Ann:5 on F comes to rest
+      Points a turn: Ann 5→0, Bo 0→0
+    Score then: Ann 5, Bo 0
+    weigh after grain 5 F
+    Then Bo would choose from [4] [6] [6] [6].
+    The change in points a turn, until someone moves the water again:
+    die  best as a grain  best as a stone
+    [4]  E: Bo +4         F: rivals -5
+    [6]  F: rests         F: rivals -5
+
 ## What's proved
 These hold for any branching of the spring, two to four players and any run of moves. A proof covers the calls that return, so it doesn't rule out a crash.
 
 - The flows add up to the supply of 36, and a sealed vent gives no water.
 - Some vent is always open. A stone in an open vent is refused only if it would seal the last one, or its die isn't on offer.
 - Narrowing a vent never weakens another one, even by a drop of rounding, and never strengthens the vent itself.
-- A preview gives every grain's fate after the move that was typed, and making the move does exactly that. Putting the preview and the board into text is only tested.
+- A preview of one move gives every grain's fate after the move that was typed, and making the move does exactly that. Putting the preview and the board into text is only tested.
+- If the turns that are worked out for a line or a forecast are really played, each is legal, is the same player's, and does just the same to the flows and the grains. The scores come out the same, and if the round isn't over, so do the dice and the advice. Which lines are refused, and putting the turns and the advice into text, are only tested.
+- Those turns are the line's moves, in order. A forecast's guesses follow them to the end of the round, and each is a gentle computer's move.
 - A vent never holds more than three grains, and within a round a move takes just the die that it names.
 - Everyone starts at 0. After a move, each player gains the weights of their dancing grains, and nothing else. The winners are exactly those with the highest score. Printing the scores and the last line is only tested.
-- Nothing but a legal move changes the game, so previews, advice and refused moves cost nothing.
+- Nothing but a legal move changes the game, so previews, forecasts, advice and refused moves cost nothing, and don't change what's rolled later.
 - A legal move is made just as it was typed, and only in a person's seat. The computer then plays its own seats, at the game's skill, until it's a person's turn again, and nothing else changes the game. Reading a typed line as a command, and taking the players and the skill from the command line, are only tested.
 - Until the game is over there's a die to take, and every die on offer has a legal use. The computer only chooses legal moves.
-- The computer's move, the replies to `weigh` and the board are the same whatever the dice of later rounds will be.
+- The computer's move, the board and the replies to `weigh`, `preview` and `forecast` are the same whatever the dice of later rounds will be.
 - The gains that `weigh` works out are what the move would really do for the player whose turn it is, and for all of the rivals together. Picking the best, noticing when the rivals' gains and losses cancel, and printing them are only tested.
 
 ## What's only tested
 - That each drop takes the easiest way, which is compared with a plain model, and that near and wide vents gain the most on average, over 200 new springs.
 - The order of turns, for every turn at each size of table. The proofs take it as given.
 - The dice. Each is the seed's next roll however the game is played, and over 400 games the faces are about equally common in every round.
-- What's printed. In generated games for two, three and four players, each board and the last line are compared with the game, each preview, report and refusal with the boards around it, and the advice with the previews.
+- What's printed. In generated games for two, three and four players, each board and the last line are compared with the game, each preview, report and refusal with the boards around it, and the advice with the previews. From every turn, a random line's preview, forecast, advice and refusals are compared with really playing it.
 - How well the computer plays. Each skill is compared with really playing its moves out, in every seat.
 - That of the moves that score best, a gentle computer takes one that washes away the least of its own grains. `weigh` picks each die's best vent in the same way.
 - The command line, the end of the input and the exit codes.
