@@ -1,7 +1,7 @@
 # Notes
 
 ## Open questions
-None.
+- **Should `undo` reach back into an earlier round?** The ticket sets no limit, but the player would then choose again after seeing the next round's dice, which rule 9 forbids. Rolling new dice would break rule 10. So it's refused for now, which means that a slip can't be cured if that move, or the computer's replies to it, ended the round. To allow it, rule 9 has to give way, or a round has to wait for a go-ahead before its dice are shown.
 
 ## Rules that must always hold
 1. The flows from all vents add up to the spring's supply.
@@ -13,6 +13,8 @@ None.
 7. I always have a legal move until the game is over.
 8. If the moves of a preview or a forecast are really played, the flows, grains and scores are exactly those shown, and `weigh after` was the advice that I then get.
 9. In a game, nobody ever chooses a move after being shown anything of a later round's dice.
+10. After an `undo`, the game goes on exactly as if the moves taken back had never been made.
+11. An `undo` always leaves a person to play.
 
 ## Other rules
 - Water is counted in whole drops, so a small stone may change no flow. When two ways are equally easy, a drop takes the vent that's earlier in the alphabet.
@@ -35,6 +37,8 @@ None.
 - In a preview of several moves, or a forecast, the last move lists every grain, and earlier ones just those that they change. A forecast is numbered even if it has one move.
 - `weigh 4 after` a line that leaves no 4 says only that there's no 4.
 - A comma only separates the moves of a line. In a real move, or joined to a command's own word as in `preview,g5f`, it's a mistake.
+- An `undo` that can't be done changes nothing, and prints one line. If the last move that a person made was in an earlier round, that's `A move can't be taken back once the next round's dice have been shown.` It's the same when this round's moves have all been taken back, and when the computer opened this round.
+- There's no redo, and the game ends as soon as its last move is made, so that move can't be taken back.
 - An empty line shows the board again. The end of the input is the same as `quit`, and a game isn't saved.
 - A seed deals the same dice only to the same number of players. It's printed when the game ends or is quit, and not after Ctrl-C.
 - The program exits with 2 for a bad command line, with 1 if it can't read or print, and otherwise with 0.
