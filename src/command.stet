@@ -8,6 +8,7 @@ pub type Command =
   | forecast(List<Placement>)
   | weigh(Pips?)
   | weigh_after(Pips?, List<Placement>)
+  | undo
   | look
   | rules
   | help
@@ -38,6 +39,7 @@ pub fn parse(line: Str) -> Command {
   if first is "weigh" | "w" { return parse_weigh(words[1..]) }
 
   command: Command = match first {
+    "undo" | "u" => :undo
     "look" | "l" => :look
     "rules" | "r" => :rules
     "help" | "h" | "?" => :help

@@ -20,6 +20,7 @@ expect parse(each("weigh after stone 6 A", "w a s6a")) == :weigh_after(none, [st
 expect parse(each("weigh 4 AFTER s6a, g5f", "w 4 a s6a,g5f", "w4a s6a ,g5f"))
   == :weigh_after(4, [stone(6, 0), grain(5, 5)])
 
+expect parse(each("undo", "u", " U ")) == :undo
 expect parse(each("", "  ", "look", "l")) == :look
 expect parse(each("help", "?")) == :help
 expect parse("Rules") == :rules
@@ -33,7 +34,7 @@ expect parse(
 ) fails :bad_die
 
 expect parse(each("g 4", "g 4 g", "g 4 ab", "g 4 `", "g 4 é")) fails :bad_vent
-expect parse(each("g 4 a b", "quit now", "weigh 1 2")) fails :extra_words
+expect parse(each("g 4 a b", "quit now", "undo 2", "u2", "weigh 1 2")) fails :extra_words
 
 // The first move that can't be read is the one that's reported.
 expect parse(each("p ,", "f ,", "w a ,", "p ,g5f", "p x, g9f")) fails MistakenMove {

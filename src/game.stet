@@ -29,6 +29,9 @@ pub type Game {
     if seat < @player_count { @scores[seat] >= 0 } else { @scores[seat] == 0 }
   }
 
+// A move that was made, and the game as it was until then.
+pub data PastMove { before: Game, placement: Placement }
+
 // Everyone starts the same number of rounds.
 pub fn round_count(players: PlayerCount) -> Int {
   if players == 4 { 4 } else { 6 }

@@ -38,6 +38,15 @@ test "the end of the input is the same as quit, and nothing is read after quit" 
   })
 }
 
+test "the game ends with its last move, and no undo is read after it" with scenarios {
+  moves = "g5f s5e s1e g5f g4a g6a s2c g4b s2c s6e s3c g4b".replace(" ", "\n")
+  with_tool(() => {
+    ended = run_command("--seed 3", input: moves)
+    expect ended.stdout.contains("You won with 63 points.\n")
+    expect run_command("--seed 3", input: "{moves}\nundo\n") == ended
+  })
+}
+
 test "it exits with 1 if it can't print" with scenarios {
   with_tool(() => {
     game = start_command("Ann Bo", has_piped_output: true)

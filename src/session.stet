@@ -2,7 +2,7 @@
 import unicode
 import ./command { Command, Mistake, MistakenMove }
 import ./computer { Skill }
-import ./game { Game }
+import ./game { Game, PastMove }
 import ./guide
 import ./pool { Placement }
 import ./view
@@ -12,6 +12,7 @@ const computer_names: List<Text> = ["Eddy", "Brook", "Rill", "Beck"]
 
 pub type Session {
   pub readonly game: Game,
+  history: List<PastMove> = [],  // The moves that led to the game as it stands, in order.
   names: List<Text>,
   people: Size,  // People have the first seats, and the computer plays the rest.
   skill: Skill,
@@ -89,8 +90,9 @@ spec fn looks_ahead(typed: Command) -> Bool {
 }
 
 fn Session.obey(edit self, typed: Command) -> Text {
-  // Nothing but a legal move changes the game.
+  // Nothing but a legal move or an undo changes the game.
   claim identical(@game, old @game)
+    or typed == :undo
     or (typed is :place(placement) and (old @game).allows(placement))
 
   // The first move is the one that was typed. Each one after it carries on from the last, is for
@@ -112,7 +114,7 @@ fn Session.obey(edit self, typed: Command) -> Text {
   claim if not looks_ahead(typed) and Game.play returned _ {
     last Game.play(after) returned _ and identical(@game, after)
   } else {
-    identical(@game, old @game)
+    typed == :undo or identical(@game, old @game)
   }
 
   // A legal move is never turned down, and only `quit` ends a game early.
@@ -164,6 +166,7 @@ fn Session.obey(edit self, typed: Command) -> Text {
     :weigh(some(pips)) if @game.tray.has(pips) => view.vent_advice(@game, pips)
     :weigh(some(pips)) => view.no_such_die(pips)
     :weigh_after(die, moves) => view.advice_after(@game, moves, die, @names)
+    :undo => @undo()
     :look => @situation()
     :rules => guide.rules
     :help => guide.help
@@ -176,9 +179,11 @@ fn Session.obey(edit self, typed: Command) -> Text {
 
 fn Session.play(edit self, placement: Placement) -> Text {
   player = @names[@game.current_seat()]
-  before = @game.pool
+  before = @game
   outcome = @game.play(placement)
-  view.move_report(player, placement, before, outcome, @names)
+  report = view.move_report(player, placement, before.pool, outcome, @names)
+  @history.push(PastMove { before, placement })
+  report
 }
 
 // Plays until it's a person's turn, or the game is over.
@@ -192,6 +197,19 @@ fn Session.play_computers(edit self) -> Text {
   }
 
   reports
+}
+
+// Takes back the last move that a person made, and the computer's moves since.
+fn Session.undo(edit self) -> Text {
+  at = @history.find_last_where(move => move.before.current_seat() < @people)
+    else return view.nothing_to_undo
+
+  // In an earlier round, that person would choose again knowing this round's dice.
+  if @history[at].before.round() != @game.round() { return view.too_late_to_undo }
+
+  taken_back = @history.split_off(at)
+  @game = taken_back[0].before
+  "{view.undo_report(taken_back, @names)}\n{@situation()}"
 }
 
 // The board, and then whose move it is or who won.

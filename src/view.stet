@@ -1,7 +1,7 @@
 // Turns the game into lines of text. `names` has the players' names, in order of their seats.
 import unicode
 import ./advice { Choice }
-import ./game { Game, round_count }
+import ./game { Game, PastMove, round_count }
 import ./lookahead { Lookahead, RefusedMove }
 import ./pool { Fate, Grain, Motion, Outcome, Pips, Placement, Pool, Refusal, Role, Seat, motion }
 import ./spring { Channel, Vent }
@@ -10,6 +10,10 @@ import ./spring { Channel, Vent }
 const pipe_columns = 7
 
 const round_is_over = "The round is over by then.\n"
+pub const nothing_to_undo = "There's no move to take back.\n"
+
+pub const too_late_to_undo =
+  "A move can't be taken back once the next round's dice have been shown.\n"
 
 pub fn vent_letter(vent: Vent) -> Str { "ABCDEF"[vent..=vent] }
 
@@ -100,6 +104,16 @@ pub fn move_report(
   "{player} played {placement_text(placement)}.\n"
     + water_report(placement, before, outcome.pool)
     + fate_lines(changed(outcome.fates), names)
+}
+
+// Lists the moves that were taken back, latest first.
+pub fn undo_report(moves: [PastMove], names: [Text]) -> Text {
+  var report = "Taken back:\n"
+  for move in reverse moves {
+    report += "  {names[move.before.current_seat()]}: {placement_text(move.placement)}\n"
+  }
+
+  report
 }
 
 // Tells what a move would do to the water, to every grain and to everyone's points.
