@@ -7,6 +7,8 @@ import ./guide
 import ./pool { Placement }
 import ./view
 
+part proofs/session
+
 // There are enough of these for a full table, even if people have taken some of them.
 const computer_names: List<Text> = ["Eddy", "Brook", "Rill", "Beck"]
 
@@ -19,6 +21,14 @@ pub type Session {
   has_quit: Bool = false,
 }
   claim 1 <= @people <= @game.player_count and @names.size == @game.player_count
+
+  // The history has a move for each turn that's been taken at this table.
+  claim @history.size == @game.turns_taken and every at, move in @history {
+    move.before.turns_taken == at and move.before.player_count == @game.player_count
+  }
+
+  // Play never returns to an earlier round, where a player would know the dice of a later one.
+  claim every method { @game.round() >= (old @game).round() }
 
   // Nobody changes seats, and the computer keeps the skill that it was given.
   claim every method {
@@ -117,6 +127,17 @@ fn Session.obey(edit self, typed: Command) -> Text {
     typed == :undo or identical(@game, old @game)
   }
 
+  // A legal move is remembered along with the computer's replies. An undo takes them back exactly
+  // when a person has moved in this round, and leaves a person to play. Nothing else changes what's
+  // remembered.
+  claim match typed {
+    :place(placement) if (old @game).allows(placement) => @has_moved_on_from(old self)
+    :undo if (old self).has_move_to_undo() =>
+      (old self).has_moved_on_from(self) and not @game.is_over() and @game.current_seat() < @people
+    :undo => identical(self, old self)
+    else => identical(@history, old @history)
+  }
+
   // A legal move is never turned down, and only `quit` ends a game early.
   claim if typed is :place(placement) and (old @game).allows(placement) {
     @game.turns_taken > old @game.turns_taken
@@ -189,9 +210,15 @@ fn Session.play(edit self, placement: Placement) -> Text {
 // Plays until it's a person's turn, or the game is over.
 fn Session.play_computers(edit self) -> Text {
   claim @game.turns_taken >= old @game.turns_taken
+  claim @adds_computer_moves_to(old @history)
 
   var reports = ""
   while not @game.is_over() and @game.current_seat() >= @people {
+    invariant @skill == old @skill and @people == old @people
+    invariant if Game.play called {
+      last Game.play(previous) returned _ and identical(@game, previous)
+    }
+
     placement = computer.choose(@game, @skill)
     reports += @play(placement) catch _ { panic("the computer chooses among legal moves") }
   }
