@@ -33,6 +33,12 @@ test "$(grep -c ' played ' out)" = 32
 test "$(grep -c ' (a guess)$' out)" = 8
 expect_text 'Move 9: The round is over by then.'
 
+# A move can be made and taken back any number of times.
+yes 'g5f
+undo' | head -n 20000 > lines
+"$PROGRAM" Ann Bo --seed 1 < lines > out
+test "$(grep -c '^  Ann: grain 5 F$' out)" = 10000
+
 # A folder can't be read as input.
 status=0
 "$PROGRAM" < . > out 2> errors || status=$?
