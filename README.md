@@ -65,6 +65,17 @@ Here is the start of `tmp/main Ann Bo --seed 1`:
     [4]  E: Bo +4         F: rivals -5
     [6]  F: rests         F: rivals -5
 
+## Taking a move back
+`undo` (`u`) takes back the last move that a person made, whoever it was, along with the computer's moves since. It lists them and shows the board, with that person to play again. Another `undo` takes back the move before that. There's no redo.
+
+    undo
+    Taken back:
+      Eddy: grain 6 E
+      Eddy: stone 4 F
+      You: grain 5 F
+
+It only goes back within the round. Once the next round's dice have been shown, the earlier moves stand, since you'd be choosing again with those dice in mind. So preview your last move of a round.
+
 ## What's proved
 These hold for any branching of the spring, two to four players and any run of moves. A proof covers the calls that return, so it doesn't rule out a crash.
 
@@ -76,8 +87,9 @@ These hold for any branching of the spring, two to four players and any run of m
 - Those turns are the line's moves, in order. A forecast's guesses follow them to the end of the round, and each is a gentle computer's move.
 - A vent never holds more than three grains, and within a round a move takes just the die that it names.
 - Everyone starts at 0. After a move, each player gains the weights of their dancing grains, and nothing else. The winners are exactly those with the highest score. Printing the scores and the last line is only tested.
-- Nothing but a legal move changes the game, so previews, forecasts, advice and refused moves cost nothing, and don't change what's rolled later.
-- A legal move is made just as it was typed, and only in a person's seat. The computer then plays its own seats, at the game's skill, until it's a person's turn again, and nothing else changes the game. Reading a typed line as a command, and taking the players and the skill from the command line, are only tested.
+- Nothing but a legal move or an `undo` changes the game, so previews, forecasts, advice and refused moves cost nothing, and don't change what's rolled later.
+- A legal move is made just as it was typed, and only in a person's seat. The computer then plays its own seats, at the game's skill, until it's a person's turn again. Reading a typed line as a command, and taking the players and the skill from the command line, are only tested.
+- If the round is still the same, an `undo` puts everything back just as it was before the last move that a person made, including the later dice and what further undos would take back. A person is then to play. Otherwise it changes nothing, so play never returns to an earlier round. The list of moves that it prints, and the reason for a refusal, are only tested.
 - Until the game is over there's a die to take, and every die on offer has a legal use. The computer only chooses legal moves.
 - The computer's move, the board and the replies to `weigh`, `preview` and `forecast` are the same whatever the dice of later rounds will be.
 - The gains that `weigh` works out are what the move would really do for the player whose turn it is, and for all of the rivals together. Picking the best, noticing when the rivals' gains and losses cancel, and printing them are only tested.
@@ -87,6 +99,7 @@ These hold for any branching of the spring, two to four players and any run of m
 - The order of turns, for every turn at each size of table. The proofs take it as given.
 - The dice. Each is the seed's next roll however the game is played, and over 400 games the faces are about equally common in every round.
 - What's printed. In generated games for two, three and four players, each board and the last line are compared with the game, each preview, report and refusal with the boards around it, and the advice with the previews. From every turn, a random line's preview, forecast, advice and refusals are compared with really playing it.
+- What `undo` prints. Generated games with undos, for any mix of people and computers, are compared with starting again and retyping the moves that were kept.
 - How well the computer plays. Each skill is compared with really playing its moves out, in every seat.
 - That of the moves that score best, a gentle computer takes one that washes away the least of its own grains. `weigh` picks each die's best vent in the same way.
 - The command line, the end of the input and the exit codes.
