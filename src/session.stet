@@ -217,6 +217,8 @@ fn Session.play_computers(edit self) -> Text {
     invariant @skill == old @skill and @people == old @people
     invariant if Game.play called {
       last Game.play(previous) returned _ and identical(@game, previous)
+    } else {
+      identical(@game, old @game)
     }
 
     placement = computer.choose(@game, @skill)
