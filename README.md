@@ -77,32 +77,40 @@ Here is the start of `tmp/main Ann Bo --seed 1`:
 It only goes back within the round. Once the next round's dice have been shown, the earlier moves stand, since you'd be choosing again with those dice in mind. So preview your last move of a round.
 
 ## What's proved
-These hold for any branching of the spring, two to four players and any run of moves. A proof covers the calls that return, so it doesn't rule out a crash.
+These hold for any spring, two to four players and any run of moves. They're about what the game works out. **Reading what you type, and all that's printed, are only tested**, and so are the order of turns and where a round ends. The proofs don't rule out a crash.
 
+The water:
 - The flows add up to the supply of 36, and a sealed vent gives no water.
 - Some vent is always open. A stone in an open vent is refused only if it would seal the last one, or its die isn't on offer.
-- Narrowing a vent never weakens another one, even by a drop of rounding, and never strengthens the vent itself.
-- A preview of one move gives every grain's fate after the move that was typed, and making the move does exactly that. Putting the preview and the board into text is only tested.
-- If the turns that are worked out for a line or a forecast are really played, each is legal, is the same player's, and does just the same to the flows and the grains. The scores come out the same, and if the round isn't over, so do the dice and the advice. Which lines are refused, and putting the turns and the advice into text, are only tested.
-- Those turns are the line's moves, in order. A forecast's guesses follow them to the end of the round, and each is a gentle computer's move.
-- A vent never holds more than three grains, and within a round a move takes just the die that it names.
-- Everyone starts at 0. After a move, each player gains the weights of their dancing grains, and nothing else. The winners are exactly those with the highest score. Printing the scores and the last line is only tested.
-- Nothing but a legal move or an `undo` changes the game, so previews, forecasts, advice and refused moves cost nothing, and don't change what's rolled later.
-- A legal move is made just as it was typed, and only in a person's seat. The computer then plays its own seats, at the game's skill, until it's a person's turn again. Reading a typed line as a command, and taking the players and the skill from the command line, are only tested.
-- If the round is still the same, an `undo` puts everything back just as it was before the last move that a person made, including the later dice and what further undos would take back. A person is then to play. Otherwise it changes nothing, so play never returns to an earlier round. The list of moves that it prints, and the reason for a refusal, are only tested.
-- Until the game is over there's a die to take, and every die on offer has a legal use. The computer only chooses legal moves.
-- The computer's move, the board and the replies to `weigh`, `preview` and `forecast` are the same whatever the dice of later rounds will be.
-- The gains that `weigh` works out are what the move would really do for the player whose turn it is, and for all of the rivals together. Picking the best, noticing when the rivals' gains and losses cancel, and printing them are only tested.
+- Narrowing a vent never weakens another one, even by a drop, and never strengthens the vent itself.
+
+Moves and scores:
+- Until the game is over there's a die to take, and every die on offer has a legal use.
+- A legal move is made just as it was given, and only on a person's turn. The computer then makes legal moves for its own seats, at the game's skill, until it's a person's turn again or the game is over.
+- Within a round, a move takes just the die that it names. A vent never holds more than three grains.
+- Everyone starts at 0. After a move, each player gains the weights of their dancing grains, and nothing else. The winners are exactly those with the highest score.
+- Only a legal move or an `undo` changes the game. So previews, forecasts, advice and refused moves cost nothing, and don't change what's rolled later.
+
+Previews and advice:
+- A preview of one move gives every grain's fate, and making the move does exactly that.
+- Looking ahead tries a line's moves in order. A forecast's guesses are a gentle computer's moves, and go on to the end of the round.
+- If those moves are really played, each is legal and falls to the same player, and the flows, grains and scores come out as foreseen. So do the dice that are left, if the round isn't over. It's only tested that the right lines are refused, and that `weigh after` gives the advice that you'd then get.
+- The gains that `weigh` works out are what the move would really do to the points a turn, for the player and for the rivals together. Picking the best move, and noticing that the rivals' gains and losses cancel, are only tested.
+- The dice of later rounds make no difference to the computer's move, the board, the advice, a forecast or the preview of a legal move or of a line. It isn't proved that nothing else gives them away, such as the text around the board or the reply to `undo`.
+
+Taking a move back:
+- If a person has moved in this round, `undo` puts everything back as it was before the last such move, and a person is then to play. The later dice are the same, and so is what another `undo` would take back.
+- If no person has moved in this round, `undo` changes nothing. Play never returns to an earlier round.
 
 ## What's only tested
 - That each drop takes the easiest way, which is compared with a plain model, and that near and wide vents gain the most on average, over 200 new springs.
-- The order of turns, for every turn at each size of table. The proofs take it as given.
+- The order of turns and the rounds, for every turn at each size of table. The proofs take them as given.
 - The dice. Each is the seed's next roll however the game is played, and over 400 games the faces are about equally common in every round.
 - What's printed. In generated games for two, three and four players, each board and the last line are compared with the game, each preview, report and refusal with the boards around it, and the advice with the previews. From every turn, a random line's preview, forecast, advice and refusals are compared with really playing it.
 - What `undo` prints. Generated games with undos, for any mix of people and computers, are compared with starting again and retyping the moves that were kept.
 - How well the computer plays. Each skill is compared with really playing its moves out, in every seat.
 - That of the moves that score best, a gentle computer takes one that washes away the least of its own grains. `weigh` picks each die's best vent in the same way.
-- The command line, the end of the input and the exit codes.
+- Reading a typed line as a command, the command line, the end of the input and the exit codes.
 
 ## What's checked at run time
 - That a sharp player finds a reply for each turn that it looks ahead.
