@@ -579,3 +579,20 @@ test "an undo is refused once the next round's dice have been shown" {
   for _ in 0..2 { expect session.respond("undo") == too_late }
   expect session.respond("look") == board
 }
+
+test "q only says how to leave, and the move before it can still be taken back" {
+  var session = Session(["You"], 1, computers: 1)
+  play_all(edit session, "g5f")
+  board = session.respond("look")
+  expect session.respond(each("q", "Q", " q "))
+    == "To leave the game, type quit in full. A game isn't saved.\n"
+  expect session.respond("q now")
+    == "That's more than the command takes. Type help to see how it goes.\n"
+  expect not session.is_finished() and session.respond("look") == board
+  expect session.respond("undo").starts_with("Taken back:\n")
+}
+
+test "help ends by saying that quit has no short form" {
+  expect first_reply("help")
+    .ends_with("\nFirst letters will do, as in g4b, p s4b or w 4 a s6e,g5f, but not for quit.\n")
+}
