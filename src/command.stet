@@ -28,6 +28,9 @@ pub data MistakenMove { at: Size, mistake: Mistake }
 // Case doesn't matter, and an empty line shows the board again. Fails with a Mistake or a
 // MistakenMove.
 pub fn parse(line: Str) -> Command {
+  // A game isn't saved, so nothing but the whole word asks to leave it.
+  claim (succeeds and result == :quit) == (split_words(line.lower_ascii()) == ["quit"])
+
   words = split_words(line.lower_ascii())
   [first, ..] = words else return :look
   if parse_role(first) is not none { return :place(parse_placement(words)) }

@@ -596,3 +596,26 @@ test "help ends by saying that quit has no short form" {
   expect first_reply("help")
     .ends_with("\nFirst letters will do, as in g4b, p s4b or w 4 a s6e,g5f, but not for quit.\n")
 }
+
+// Types a line early in a game, where no move could be the last.
+fn expect_only_quit_to_end_the_game(take session: Session, line: Str) {
+  _ = session.respond(line)
+  expect (line, session.is_finished()) == (line, line.trim().lower_ascii() == "quit")
+}
+
+test "no slip of one key, alone or in any command, ends the game unless it spells quit" {
+  line = each("", "w", "w 4", "g5f", "p s4f", "u", "look", "help", "quit", " QUIT ")
+  session = ann_and_bo()
+  for at in 0..=line.size {
+    for key in [""] + List.filled_by(128, code => "{Char(u8(code))}") {
+      expect_only_quit_to_end_the_game(session, "{line[..at]}{key}{line[at..]}")
+      if at < line.size {
+        expect_only_quit_to_end_the_game(session, "{line[..at]}{key}{line[at + 1..]}")
+      }
+    }
+  }
+}
+
+test "no other line ends the game" (line: Text) {
+  expect_only_quit_to_end_the_game(ann_and_bo(), line)
+}
