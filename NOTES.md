@@ -15,6 +15,7 @@
 9. In a game, nobody ever chooses a move after being shown anything of a later round's dice.
 10. After an `undo`, the game goes on exactly as if the moves taken back had never been made.
 11. An `undo` always leaves a person to play.
+12. No line that I type ends the game, except `quit` in full or the game's last move.
 
 ## Other rules
 - Water is counted in whole drops, so a small stone may change no flow. When two ways are equally easy, a drop takes the vent that's earlier in the alphabet.
@@ -39,6 +40,7 @@
 - A comma only separates the moves of a line. In a real move, or joined to a command's own word as in `preview,g5f`, it's a mistake.
 - An `undo` that can't be done changes nothing, and prints one line. If the last move that a person made was in an earlier round, that's `A move can't be taken back once the next round's dice have been shown.` It's the same when this round's moves have all been taken back, and when the computer opened this round.
 - There's no redo, and the game ends as soon as its last move is made, so that move can't be taken back.
+- `q`, in either case, changes nothing and prints `To leave the game, type quit in full. A game isn't saved.` With words after it, it gets the same message as `quit` with words after it.
 - An empty line shows the board again. The end of the input is the same as `quit`, and a game isn't saved.
 - A seed deals the same dice only to the same number of players. It's printed when the game ends or is quit, and not after Ctrl-C.
 - The program exits with 2 for a bad command line, with 1 if it can't read or print, and otherwise with 0.

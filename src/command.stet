@@ -20,6 +20,7 @@ pub table Mistake | message: Str {
   bad_die         | "Name a die from 1 to 6, as in: grain 4 B, or weigh 4"
   bad_vent        | "Name a vent from A to F, as in: grain 4 B"
   extra_words     | "That's more than the command takes. Type help to see how it goes."
+  short_quit      | "To leave the game, type quit in full. A game isn't saved."
 }
 
 // A mistake in one of several moves. `at` is that move's position, from 0.
@@ -51,6 +52,7 @@ pub fn parse(line: Str) -> Command {
   }
 
   if words.size > 1 { fail Mistake.extra_words }
+  if first == "q" { fail Mistake.short_quit }
   command
 }
 

@@ -24,7 +24,8 @@ expect parse(each("undo", "u", " U ")) == :undo
 expect parse(each("", "  ", "look", "l")) == :look
 expect parse(each("help", "?")) == :help
 expect parse("Rules") == :rules
-expect parse("quit") == :quit
+expect parse(each("quit", " QUIT ")) == :quit
+expect parse(each("q", " Q ")) fails :short_quit
 
 expect parse(each("dance", "4 b", "é")) fails :unknown_command
 expect parse(each("preview", "p 3 c", "weigh after", "w 4 a")) fails :bad_role
@@ -34,7 +35,10 @@ expect parse(
 ) fails :bad_die
 
 expect parse(each("g 4", "g 4 g", "g 4 ab", "g 4 `", "g 4 é")) fails :bad_vent
-expect parse(each("g 4 a b", "quit now", "undo 2", "u2", "weigh 1 2")) fails :extra_words
+
+expect parse(
+  each("g 4 a b", "quit now", "q now", "q2", "undo 2", "u2", "weigh 1 2")
+) fails :extra_words
 
 // The first move that can't be read is the one that's reported.
 expect parse(each("p ,", "f ,", "w a ,", "p ,g5f", "p x, g9f")) fails MistakenMove {

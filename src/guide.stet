@@ -23,7 +23,7 @@ pub const help = """
   look               show the pool again
   rules              explain the game
   quit               leave the game
-  First letters will do, as in g4b, p s4b or w 4 a s6e,g5f.
+  First letters will do, as in g4b, p s4b or w 4 a s6e,g5f, but not for quit.
 
   """
 
