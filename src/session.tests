@@ -619,3 +619,78 @@ test "no slip of one key, alone or in any command, ends the game unless it spell
 test "no other line ends the game" (line: Text) {
   expect_only_quit_to_end_the_game(ann_and_bo(), line)
 }
+
+test "a stone that would wash away my resting grain isn't weighed as no change" {
+  var session = Session(["You"], 131, computers: 1)
+  play_all(edit session, "g5a s6b")
+  expect session.respond("preview s6b").contains("\n  You:5 on A washes away\n")
+  expect session.respond("weigh 6") == """
+    The change in points a turn, until someone moves the water again:
+    vent  grain 6  stone 6
+    A     rests    no change
+    B     rests    washes away You:5
+    C     rests    you +5
+    D     rests    you +5
+    E     rests    you +5
+    F     rests    you +5
+
+    """
+  expect session.respond("weigh") == """
+    The change in points a turn, until someone moves the water again:
+    die  best as a grain  best as a stone
+    [1]  A: washes away   B: you +5
+    [4]  A: you +4        B: you +5
+    [5]  A: rests         B: you +5
+    [6]  A: rests         C: you +5
+
+    """
+}
+
+test "every form of weigh names the advised player's grains that a stone would wash away" {
+  var session = Session(["Ann", "Bo"], 12)
+  play_all(edit session, "g2e g4b g1d g5b")
+  expect session.respond("weigh") == """
+    The change in points a turn, until someone moves the water again:
+    die  best as a grain  best as a stone
+    [1]  D: you +1        B: rivals -5
+    [2]  C: you +2        B: rivals -5
+    [4]  B: you +4        B: you -1, rivals -5, washes away Bo:1
+    [5]  B: you +5        E: rivals -2
+
+    """
+  expect session.respond("weigh 4") == """
+    The change in points a turn, until someone moves the water again:
+    vent  grain 4  stone 4
+    A     rests    you -5, washes away Bo:4 Bo:1
+    B     you +4   you -1, rivals -5, washes away Bo:1
+    C     rests    you -1, washes away Bo:1
+    D     rests    no change
+    E     rests    no change
+    F     rests    no change
+
+    """
+
+  // It's Bo's grains that these stones would wash away, so Ann isn't told of them.
+  expect session.respond("weigh after g1d") == """
+    Then Ann would choose from [1] [2] [4] [5].
+    The change in points a turn, until someone moves the water again:
+    die  best as a grain  best as a stone
+    [1]  D: Ann +1        A: no change
+    [2]  C: Ann +2        C: rivals -2
+    [4]  B: Ann +4        A: rivals -6
+    [5]  B: Ann +5        A: rivals -6
+
+    """
+  expect session.respond("w 4 a g1d, g2c, g5b") == """
+    Then Bo would choose from [1] [4].
+    The change in points a turn, until someone moves the water again:
+    vent  grain 4  stone 4
+    A     rests    Bo -6, washes away Bo:4 Bo:1 Bo:1
+    B     -        Bo -2, rivals -10, washes away Bo:1 Bo:1
+    C     rests    Bo -2, washes away Bo:1 Bo:1
+    D     rests    no change
+    E     rests    no change
+    F     rests    no change
+
+    """
+}
