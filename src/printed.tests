@@ -238,15 +238,23 @@ fn previewed_worth(edit session: Session, move: Move) -> (Text, Int?) {
   lost = rival_gains.filter(gain => gain < 0).sum()
   if rivals == 0 and lost < 0 { parts.push("rivals +{-lost} {lost}") }
 
+  washed = previewed_losses(edit session, move)
+  if not washed.is_empty() { parts.push("washes away {washed.join(" ")}") }
+
   (if parts.is_empty() { "no change" } else { parts.join(", ") }, lead)
 }
 
-// The weight of the current player's grains that a preview says would wash away.
-fn previewed_loss(edit session: Session, move: Move) -> Int {
+// The labels of the current player's grains that a preview says would wash away, in its order.
+fn previewed_losses(edit session: Session, move: Move) -> List<Text> {
   player = names[session.game.current_seat()]
   preview = session.respond("preview {move.text()}")
   lost = preview.lines().filter(line => line.ends_with("washes away"))
-  lost.filter_map(line => line.strip_prefix("  {player}:")).sum(rest => number(rest[..1]))
+  lost.filter_map(line => line.strip_prefix("  {player}:")).map(rest => "{player}:{rest[..1]}")
+}
+
+// The weight of those grains.
+fn previewed_loss(edit session: Session, move: Move) -> Int {
+  previewed_losses(edit session, move).sum(label => number(label.last_bytes(1)))
 }
 
 // Whether a preview says that any rival's points a turn would change.
@@ -327,6 +335,37 @@ fn play_any(edit session: Session, edit rng: random.Rng, stones_in_five: Int) ->
   loop {
     move = any_move(edit rng, session.game, stones_in_five)
     if session.respond(move.text()).contains(" played ") { return move }
+  }
+}
+
+// Really plays the stone, and returns the labels of the player's grains that leave the board.
+fn grains_lost_to(take session: Session, stone: Move) -> List<Text> {
+  player = names[session.game.current_seat()]
+  before = read_board(session.respond("look"))
+  _ = session.respond(stone.text())
+  after = read_board(session.respond("look"))
+  gone = before.grains.filter(grain => {
+    not after.grains.any(kept => DrawnGrain { ..kept, is_dancing: grain.is_dancing } == grain)
+  })
+
+  gone.filter(grain => grain.owner == player).map(grain => "{player}:{grain.weight}")
+}
+
+test "the grains that weigh names are just those of mine that the stone takes off the board" (
+  seed: Int,
+) {
+  players: PlayerCount = each(2, 3, 4)
+  var session = Session(names[..players], seed), rng = random.stream(seed, 1)
+  while not session.is_finished() {
+    pips = session.game.tray[rng.below(session.game.tray.size)]
+    for vent, row in advice_rows(session.respond("weigh {pips}")) {
+      lost = grains_lost_to(session, Move { role: :stone, pips, vent })
+      named = (row[2].cut_text("washes away ").1 else "").words().map(label => "{label}")
+      expect named.sorted() == lost.sorted()
+      expect lost.is_empty() or not row[2].contains("no change")
+    }
+
+    _ = play_any(edit session, edit rng, stones_in_five: 2)
   }
 }
 
