@@ -16,6 +16,7 @@
 10. After an `undo`, the game goes on exactly as if the moves taken back had never been made.
 11. An `undo` always leaves a person to play.
 12. No line that I type ends the game, except `quit` in full or the game's last move.
+13. The grains that `weigh` names for a stone are exactly those of mine that playing it would wash away.
 
 ## Other rules
 - Water is counted in whole drops, so a small stone may change no flow. When two ways are equally easy, a drop takes the vent that's earlier in the alphabet.
@@ -33,6 +34,7 @@
 - Advice comes only on request. `weigh` looks only at the move itself, and not at the replies.
 - The best move, for `weigh` and a gentle computer, gains the most points a turn on the average rival. Of equal ones, it's the one that washes away the least of the player's own grains, and then the one that leaves the most of them nearly dancing.
 - `weigh` adds the rivals' points together. If their gains and losses cancel, it shows both, as in `rivals +3 -3`.
+- In every form of `weigh`, a stone's entry lists the advised player's lost grains in a preview's order, with the board's labels, and then never says `no change`. Rivals' grains aren't named.
 - A line of moves never goes past the end of the round, even in the last one. A move with no turn left gets `The round is over by then.`, whatever its die or vent. So does `weigh after` a line that ends the round, whatever die it asks about.
 - A bad line gets one message: for the first move that can't be read, an empty one included, or else for the first that would be refused. It begins with the move's number, as in `Move 2: `, only if the line has several moves.
 - In a preview of several moves, or a forecast, the last move lists every grain, and earlier ones just those that they change. A forecast is numbered even if it has one move.

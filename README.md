@@ -16,7 +16,7 @@ On your turn, take one of the dice on offer, and play it on a vent.
 
 After every turn, no matter whose, each dancing grain scores its weight. A round goes around the table and back. The highest score after six rounds wins, or after four with four players.
 
-Put `preview` before a move to see what it would do. `weigh` gives the best use of each die, and `weigh 4` what a 4 is worth on each vent. `rules` and `help` say more, and first letters will do, as in `g4b`. Only `quit` has to be typed in full, since a game isn't saved.
+Put `preview` before a move to see what it would do. `weigh` gives the best use of each die, and `weigh 4` what a 4 is worth on each vent. A stone's entry ends with any of your own grains that it would wash away, dancing or resting, as in `you -5, washes away Bo:4 Bo:1`. `rules` and `help` say more, and first letters will do, as in `g4b`. Only `quit` has to be typed in full, since a game isn't saved.
 
 Here is `tmp/main --seed 1` after `grain 5 F` and the computer's replies:
 

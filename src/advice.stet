@@ -1,6 +1,6 @@
 // Weighs the placements that a player could make. Nothing here sees the dice of later rounds.
 import ./game { PlayerCount }
-import ./pool { Outcome, Pips, Placement, Pool, Role, Seat, max_players, weakest_lift }
+import ./pool { Grain, Outcome, Pips, Placement, Pool, Role, Seat, max_players, weakest_lift }
 import ./spring { vent_count }
 
 // A resting grain is counted as hopeful if its vent is at most this many drops too weak.
@@ -105,10 +105,15 @@ pub fn rival_rise(before: Pool, after: Pool, seat: Seat) -> Int {
   total
 }
 
+// The player's own grains that wash away, in the order of their fates.
+pub fn lost_grains(outcome: Outcome, seat: Seat) -> List<Grain> {
+  outcome.fates
+    .filter(fate => fate.grain.owner == seat and fate.after == :washes_away)
+    .map(fate => fate.grain)
+}
+
 fn loss(outcome: Outcome, seat: Seat) -> Int {
-  outcome.fates.sum(fate => {
-    if fate.grain.owner == seat and fate.after == :washes_away { fate.grain.weight } else { 0 }
-  })
+  lost_grains(outcome, seat).sum(grain => grain.weight)
 }
 
 fn hope(pool: Pool, seat: Seat) -> Int {

@@ -136,6 +136,7 @@ test "the dice are fair in every round, and don't repeat the round before" {
 
 // This is here because only this module can change the dice that are still to come.
 test "other dice in later rounds change neither the computer's move nor the advice" {
+  names: List<Text> = ["Ann", "Bo", "Cy", "Dee"]
   var game = Game(each(2, 3, 4), 5)
   while game.round() <= 2 {
     other = Game { ..game, rng: random.new(game.turns_taken) }
@@ -143,8 +144,9 @@ test "other dice in later rounds change neither the computer's move nor the advi
       expect computer.choose(game, skill) == computer.choose(other, skill)
     }
 
-    expect view.dice_advice(game) == view.dice_advice(other)
-    expect view.vent_advice(game, game.tray[0]) == view.vent_advice(other, game.tray[0])
+    expect view.dice_advice(game, names) == view.dice_advice(other, names)
+    expect view.vent_advice(game, game.tray[0], names)
+      == view.vent_advice(other, game.tray[0], names)
     _ = game.play(computer.choose(game, :gentle))
   }
 }

@@ -162,8 +162,8 @@ fn Session.obey(edit self, typed: Command) -> Text {
   // `weigh` says nothing but the advice, which can't see the dice of later rounds.
   claim if typed is :weigh(die) {
     result == match die {
-      none => view.dice_advice(@game)
-      some(pips) if @game.tray.has(pips) => view.vent_advice(@game, pips)
+      none => view.dice_advice(@game, @names)
+      some(pips) if @game.tray.has(pips) => view.vent_advice(@game, pips, @names)
       some(pips) => view.no_such_die(pips)
     }
   }
@@ -183,8 +183,8 @@ fn Session.obey(edit self, typed: Command) -> Text {
     }
     :preview(moves) => view.line_preview(@game, moves, @names)
     :forecast(moves) => view.forecast(@game, moves, @names)
-    :weigh(none) => view.dice_advice(@game)
-    :weigh(some(pips)) if @game.tray.has(pips) => view.vent_advice(@game, pips)
+    :weigh(none) => view.dice_advice(@game, @names)
+    :weigh(some(pips)) if @game.tray.has(pips) => view.vent_advice(@game, pips, @names)
     :weigh(some(pips)) => view.no_such_die(pips)
     :weigh_after(die, moves) => view.advice_after(@game, moves, die, @names)
     :undo => @undo()

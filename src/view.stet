@@ -88,6 +88,10 @@ fn lifted_weights(pool: Pool, vent: Vent) -> Text {
 
 fn grains_at(pool: Pool, vent: Vent, wanted: Motion, names: [Text]) -> Text {
   grains = pool.grains.filter(grain => grain.vent == vent and motion(grain, pool.spring) == wanted)
+  grain_labels(grains, names)
+}
+
+fn grain_labels(grains: [Grain], names: [Text]) -> Text {
   grains.map(grain => grain_label(grain, names)).join(" ")
 }
 
@@ -232,8 +236,8 @@ pub fn advice_after(game: Game, moves: [Placement], die: Pips?, names: [Text]) -
   next = ahead.next_turn() else return round_is_over
   player = names[next.current_seat()]
   weighed = match die {
-    none => dice_advice(next, player)
-    some(pips) if next.tray.has(pips) => vent_advice(next, pips, player)
+    none => dice_advice(next, names, player)
+    some(pips) if next.tray.has(pips) => vent_advice(next, pips, names, player)
     some(pips) => return no_such_die(pips)
   }
 
@@ -242,13 +246,13 @@ pub fn advice_after(game: Game, moves: [Placement], die: Pips?, names: [Text]) -
 
 // The best use of each die on offer, as a grain and as a stone. `player` is what to call the
 // current player.
-pub fn dice_advice(game: Game, player: Str = "you") -> Text {
+pub fn dice_advice(game: Game, names: [Text], player: Str = "you") -> Text {
   var rows: List<List<Text>> = [["die", "best as a grain", "best as a stone"]]
   for pips in Set.of(game.tray) {
     cells = Role.all.map(role => {
       ranked = advice.ranked(current_choices(game, role, pips))
       best = ranked.first() else return "-"
-      "{vent_letter(best.placement.vent)}: {worth_text(best, game.pool, game.current_seat(), player)}"
+      "{vent_letter(best.placement.vent)}: {worth_text(best, game.pool, game.current_seat(), names, player)}"
     })
 
     rows.push(["[{pips}]"] + cells)
@@ -258,13 +262,13 @@ pub fn dice_advice(game: Game, player: Str = "you") -> Text {
 }
 
 // What one die would be worth on each vent.
-pub fn vent_advice(game: Game, pips: Pips, player: Str = "you") -> Text {
+pub fn vent_advice(game: Game, pips: Pips, names: [Text], player: Str = "you") -> Text {
   var rows: List<List<Text>> = [["vent", "grain {pips}", "stone {pips}"]]
   by_role = Role.all.map(role => current_choices(game, role, pips))
   for vent in 0..spring.vent_count {
     cells = by_role.map(choices => {
       choice = choices.first_where(each => each.placement.vent == vent) else return "-"
-      worth_text(choice, game.pool, game.current_seat(), player)
+      worth_text(choice, game.pool, game.current_seat(), names, player)
     })
 
     rows.push(["{vent_letter(vent)}"] + cells)
@@ -287,7 +291,7 @@ fn advice_table(rows: [List<Text>]) -> Text {
   "The change in points a turn, until someone moves the water again:\n{unicode.format_table(rows, [])}"
 }
 
-fn worth_text(choice: Choice, before: Pool, seat: Seat, player: Str) -> Text {
+fn worth_text(choice: Choice, before: Pool, seat: Seat, names: [Text], player: Str) -> Text {
   placed = choice.outcome.fates.first_where(fate => fate.before is none)
   if placed is some(fate) and fate.after != :dances { return fate_verb(none, fate.after) }
 
@@ -300,6 +304,9 @@ fn worth_text(choice: Choice, before: Pool, seat: Seat, player: Str) -> Text {
     moved = advice.rival_rise(before, choice.outcome.pool, seat)
     if moved > 0 { parts.push("rivals +{moved} -{moved}") }
   }
+
+  lost = advice.lost_grains(choice.outcome, seat)
+  if not lost.is_empty() { parts.push("washes away {grain_labels(lost, names)}") }
 
   if parts.is_empty() { "no change" } else { parts.join(", ") }
 }
@@ -324,8 +331,8 @@ pub proof fn later_dice_are_hidden(
   player: Str,
 ) {
   require game.looks_like(other)
-  claim dice_advice(game, player) == dice_advice(other, player)
-  claim vent_advice(game, pips, player) == vent_advice(other, pips, player)
+  claim dice_advice(game, names, player) == dice_advice(other, names, player)
+  claim vent_advice(game, pips, names, player) == vent_advice(other, pips, names, player)
   claim board(game, names) == board(other, names)
 }
 
