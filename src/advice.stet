@@ -1,7 +1,9 @@
 // Weighs the placements that a player could make. Nothing here sees the dice of later rounds.
 import ./game { PlayerCount }
-import ./pool { Grain, Outcome, Pips, Placement, Pool, Role, Seat, max_players, weakest_lift }
+import ./pool { Fate, Grain, Outcome, Pips, Placement, Pool, Role, Seat, max_players, weakest_lift }
 import ./spring { vent_count }
+
+part proofs/advice
 
 // A resting grain is counted as hopeful if its vent is at most this many drops too weak.
 const hopeful_gap = 3
