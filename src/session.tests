@@ -694,3 +694,44 @@ test "every form of weigh names the advised player's grains that a stone would w
 
     """
 }
+
+test "a board that would be 81 columns wide has no bars, and they come back when there's room" {
+  var session = Session(["You"], 4, computers: 3)
+  with_bars = session.respond("look")
+  expect with_bars.contains("\n─┬─┬─── A     13     9  ≈≈≈≈~  4\n")
+  reply = session.respond("g4a")
+  board = session.respond("look")
+  expect board == """
+    Round 1 of 4. Still to play: You
+    spring     width  flow  lifts  dancing                resting
+    ─┬─┬─── A      8     7  3                             You:4 Eddy:4 Brook:4
+     │ └─── B     12    10  4 5
+     └─┬─┬─ C     14     6  2 3    Rill:3 Brook:3 Eddy:3
+       │ └─ D     10     4  1 2
+       └─┬─ E     12     5  2
+         └─ F     10     4  1 2
+    Score: You 12, Eddy 11 (+3 a turn), Brook 10 (+3 a turn), Rill 9 (+3 a turn)
+    Dice:  [1] [6]
+    You to play.
+
+    """
+  expect reply.ends_with(board) and session.respond("undo").ends_with(with_bars)
+}
+
+test "a board of exactly 80 columns keeps its bars" {
+  var session = Session(["You"], 84, computers: 3)
+  expect session.respond("g4c").ends_with("""
+    Round 1 of 4. Still to play: You
+    spring     width  flow        lifts  dancing               resting
+    ─┬─┬─┬─ A     11     5  ≈≈~   2
+     │ │ └─ B     13     5  ≈≈~   2                            Brook:3 Rill:3 Rill:3
+     │ └─── C     10     8  ≈≈≈≈  3 4    You:4 Eddy:4 Brook:3
+     └─┬─── D     11     8  ≈≈≈≈  3 4
+       └─┬─ E     15     6  ≈≈≈   2 3
+         └─ F     11     4  ≈≈    1 2
+    Score: You 28 (+4 a turn), Eddy 24 (+4 a turn), Brook 18 (+3 a turn), Rill 15
+    Dice:  [2] [2]
+    You to play.
+
+    """)
+}
