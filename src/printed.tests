@@ -34,7 +34,6 @@ fn read_board(printed: Str) -> Board {
     [width, flow, ..] = cells.words().list() else panic("no numbers for {letter}")
     board.widths.push(if width == "sealed" { 0 } else { number(width) })
     board.flows.push(number(flow))
-    expect 2 * row.count("≈") + row.count("~") == number(flow)
 
     lifted = [1, 2, 3, 4, 5, 6].filter(weight => 0 <= number(flow) - 2 * weight <= 2)
     expect words_under(header, row, "lifts", "dancing").filter(word => word != "-").map(number)
@@ -49,7 +48,24 @@ fn read_board(printed: Str) -> Board {
     }
   }
 
+  expect_bars_if_they_fit(lines[1..8], board.flows)
   board
+}
+
+// These tests' names have no wide characters.
+fn width_of(picture: [Str]) -> Int {
+  picture.map(line => line.char_count()).max() else panic("there's a heading")
+}
+
+// The bars draw each flow, unless that would take more than 80 columns. Then they leave no gap.
+fn expect_bars_if_they_fit(picture: [Str], flows: [Int]) {
+  drawn = picture[1..].map(row => 2 * row.count("≈") + row.count("~"))
+  if picture[0].contains("flow  lifts") {
+    longest_bar = (flows.max() else panic("there are vents")).ceil_div(2)
+    expect drawn.sum() == 0 and width_of(picture) + longest_bar + 2 > 80
+  } else {
+    expect drawn == flows and width_of(picture) <= 80
+  }
 }
 
 fn Board.points_a_turn(self, name: Str) -> Int {
@@ -335,6 +351,17 @@ fn play_any(edit session: Session, edit rng: random.Rng, stones_in_five: Int) ->
   loop {
     move = any_move(edit rng, session.game, stones_in_five)
     if session.respond(move.text()).contains(" played ") { return move }
+  }
+}
+
+test "every board of a game against the computer fits in 80 columns, the last one too" (seed: Int) {
+  var session = Session(["You"], seed, computers: each(1, 2, 3)), rng = random.stream(seed, 1)
+  stones_in_five = rng.between(1, 2)
+  while not session.is_finished() {
+    reply = session.respond(any_move(edit rng, session.game, stones_in_five).text())
+    (_, some(board)) = reply.cut_text("\n\n") else continue
+    expect width_of(board.lines()[1..8]) <= 80
+    _ = read_board(board)
   }
 }
 

@@ -1,4 +1,5 @@
 import ./samples { busy_pool, grain, stone, three_pairs }
+import ./session { Session }
 
 const names: List<Text> = ["Ann", "Bo"]
 
@@ -23,6 +24,51 @@ test "the picture shows the pipes, the water and how each grain moves" {
          └─ F  sealed     0         -
 
     """
+}
+
+fn width_of(picture: Str) -> Int {
+  picture.lines().map(line => unicode.display_width(line)).max() else panic("there's a heading")
+}
+
+// The names at a full table. If the person has one of the computer's names, it uses its spare one.
+fn names_given_with(person: Str) -> List<Text> {
+  var session = Session([person], 1, computers: 3)
+  scores = session.respond("look").lines()[8].trim_prefix("Score: ")
+  scores.split_text(", ").map(entry => "{entry.trim_suffix(" 0")}")
+}
+
+test "the widest picture fits in 80 columns, with any of the names that the game gives" {
+  name = each(names_given_with("You") + names_given_with("Eddy"))
+
+  // Every column is as wide as it can be: a vent is sealed, and three grains dance and three rest.
+  var pool = Pool(three_pairs([12, 12, 12, 12, 12, 0]))
+  for _ in 0..3 {
+    pool = pool.outcome(0, grain(4, 0)).pool.outcome(0, grain(6, 1)).pool
+  }
+
+  picture = pool_picture(pool, [name])
+  expect picture.contains("sealed") and picture.count("{name}:") == 6
+  expect width_of(picture) <= 80
+}
+
+// The picture with just one grain, which rests unless another is asked for.
+fn picture_with(name: Str, placement: Placement = grain(6, 0)) -> Text {
+  pool_picture(Pool(three_pairs()).outcome(0, placement).pool, [name])
+}
+
+test "a name counts by the columns that it takes, and is never cut" {
+  (letter, columns) = each(("x", 1), ("é", 1), ("e\u{301}", 1), ("砂", 2), ("👨‍👩‍👧", 2))
+  fitting = "x" + letter.repeat(30 / columns)
+  expect picture_with(fitting).contains("≈") and width_of(picture_with(fitting)) == 80
+  for name in [fitting + "x", fitting.repeat(3)] {
+    expect not picture_with(name).contains("≈") and picture_with(name).contains("  {name}:6\n")
+  }
+}
+
+test "the heading alone can be too wide for the bars" {
+  expect width_of(picture_with("x".repeat(31), grain(4, 0))) == 80
+  expect picture_with("x".repeat(31), grain(4, 0)).contains("≈")
+  expect not picture_with("x".repeat(32), grain(4, 0)).contains("≈")
 }
 
 test "the board shows the turn order, the scores and the dice" {
