@@ -17,6 +17,7 @@
 11. An `undo` always leaves a person to play.
 12. No line that I type ends the game, except `quit` in full or the game's last move.
 13. The grains that `weigh` names for a stone are exactly those of mine that playing it would wash away.
+14. With the names that the game gives, the picture of the pool always fits in 80 columns.
 
 ## Other rules
 - Water is counted in whole drops, so a small stone may change no flow. When two ways are equally easy, a drop takes the vent that's earlier in the alphabet.
@@ -43,6 +44,7 @@
 - An `undo` that can't be done changes nothing, and prints one line. If the last move that a person made was in an earlier round, that's `A move can't be taken back once the next round's dice have been shown.` It's the same when this round's moves have all been taken back, and when the computer opened this round.
 - There's no redo, and the game ends as soon as its last move is made, so that move can't be taken back.
 - `q`, in either case, changes nothing and prints `To leave the game, type quit in full. A game isn't saved.` With words after it, it gets the same message as `quit` with words after it.
+- Each board is judged afresh for its `≈` bars, the last one too. They stay if the picture's heading and six rows are at most 80 columns wide, where a wide character counts as two. The lines above and below the picture aren't measured or shortened.
 - An empty line shows the board again. The end of the input is the same as `quit`, and a game isn't saved.
 - A seed deals the same dice only to the same number of players. It's printed when the game ends or is quit, and not after Ctrl-C.
 - The program exits with 2 for a bad command line, with 1 if it can't read or print, and otherwise with 0.

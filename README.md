@@ -38,7 +38,7 @@ Here is `tmp/main --seed 1` after `grain 5 F` and the computer's replies:
       Eddy:6 on E rests
       Points a turn: You 0→5, Eddy 0→0
 
-`lifts` has the weights that would dance on each vent, and `You:5` is your grain of weight 5.
+`lifts` has the weights that would dance on each vent, and `You:5` is your grain of weight 5. The `≈` bars draw the flows, and are left out of any picture that they would make wider than 80 columns. With the names that the game gives, the picture then always fits. Names are never cut, so with long ones it may still not fit.
 
 ## Looking ahead
 A line of moves has commas between them, as in `stone 6 E, grain 5 F` or `s6e,g5f`. They're the coming turns in the order of "Still to play", whoever's they are, and can go as far as the end of the round. Looking ahead costs nothing, and real moves are still made one at a time.

@@ -9,6 +9,8 @@ import ./spring { Channel, Vent }
 // The pipes are padded to this many columns, which is enough for three forks.
 const pipe_columns = 7
 
+const window_columns = 80
+
 const round_is_over = "The round is over by then.\n"
 pub const nothing_to_undo = "There's no move to take back.\n"
 
@@ -40,7 +42,9 @@ fn scores(game: Game, names: [Text]) -> Text {
   "Score: {parts.join(", ")}\n"
 }
 
+// The bars only repeat the flows, so they give way if the picture wouldn't fit in the window.
 fn pool_picture(pool: Pool, names: [Text]) -> Text {
+  bars_at = 3
   var rows: List<List<Text>> = [["spring", "width", "flow", "", "lifts", "dancing", "resting"]]
   for (pipes, vent) in pipe_rows(pool.spring.channel, pipe_columns) {
     flow = pool.spring.flows[vent]
@@ -55,7 +59,11 @@ fn pool_picture(pool: Pool, names: [Text]) -> Text {
     ])
   }
 
-  unicode.format_table(rows, [:left, :right, :right])
+  alignments: List<unicode.Align> = [:left, :right, :right]
+  picture = unicode.format_table(rows, alignments)
+  if picture.lines().all(line => unicode.display_width(line) <= window_columns) { return picture }
+
+  unicode.format_table(rows.map(row => row[..bars_at] + row[bars_at + 1..]), alignments)
 }
 
 // Draws the channel from left to right, with one row for each vent.
