@@ -516,9 +516,14 @@ test "an undo passes over whatever isn't a move" {
   expect session.respond("undo") == "Taken back:\n  Ann: grain 5 F\n\n{boards[0]}"
 }
 
-test "help has undo just above look" {
-  expect first_reply("help")
-    .contains("\nundo               take back the last move that a person made\nlook ")
+test "help has undo just above look, and says that it stays within the round" {
+  expect first_reply("help").contains(
+    "\nundo               take back the last move that a person made in this round\nlook "
+  )
+
+  var session = Session(["You"], 3, computers: 1)
+  play_all(edit session, "g1a s4b")
+  expect session.respond("undo") == too_late
 }
 
 test "an undo brings back a grain that was washed away, and opens a vent that was sealed" {
