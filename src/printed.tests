@@ -572,3 +572,19 @@ test "a game with undos goes just like one in which only the moves that were kep
 
   expect retyped(start, kept).is_finished()
 }
+
+test "undo takes back a move just when help says that it will" (seed: Int) {
+  (people, computers) = each((1, 1), (2, 0), (2, 2))
+  var session = Session(names[..people], seed, computers), rng = random.stream(seed, 1)
+  help = session.respond("help")
+  promise = help.lines().first_where(line => line.starts_with("undo ")) else panic("help has undo")
+  loop {
+    round = shown_round(edit session)
+    _ = play_any(edit session, edit rng, stones_in_five: 2)
+    if session.is_finished() { break }
+
+    is_promised = shown_round(edit session) == round or not promise.ends_with(" in this round")
+    var trial = copy session
+    expect trial.respond("undo").starts_with("Taken back:\n") == is_promised
+  }
+}
