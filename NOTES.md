@@ -1,7 +1,7 @@
 # Notes
 
 ## Open questions
-- **Should `undo` reach back into an earlier round?** The ticket sets no limit, but the player would then choose again after seeing the next round's dice, which rule 9 forbids. Rolling new dice would break rule 10. So it's refused for now, which means that a slip can't be cured if that move, or the computer's replies to it, ended the round. To allow it, rule 9 has to give way, or a round has to wait for a go-ahead before its dice are shown.
+None.
 
 ## Rules that must always hold
 1. The flows from all vents add up to the spring's supply.
@@ -41,6 +41,7 @@
 - In a preview of several moves, or a forecast, the last move lists every grain, and earlier ones just those that they change. A forecast is numbered even if it has one move.
 - `weigh 4 after` a line that leaves no 4 says only that there's no 4.
 - A comma only separates the moves of a line. In a real move, or joined to a command's own word as in `preview,g5f`, it's a mistake.
+- `undo` stays within the round, as `help` says, and a round doesn't wait for a go-ahead before its dice are shown.
 - An `undo` that can't be done changes nothing, and prints one line. If the last move that a person made was in an earlier round, that's `A move can't be taken back once the next round's dice have been shown.` It's the same when this round's moves have all been taken back, and when the computer opened this round.
 - There's no redo, and the game ends as soon as its last move is made, so that move can't be taken back.
 - `q`, in either case, changes nothing and prints `To leave the game, type quit in full. A game isn't saved.` With words after it, it gets the same message as `quit` with words after it.

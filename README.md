@@ -66,7 +66,7 @@ Here is the start of `tmp/main Ann Bo --seed 1`:
     [6]  F: rests         F: rivals -5
 
 ## Taking a move back
-`undo` (`u`) takes back the last move that a person made, whoever it was, along with the computer's moves since. It lists them and shows the board, with that person to play again. Another `undo` takes back the move before that. There's no redo.
+`undo` (`u`) takes back the last move that a person made in this round, whoever it was, along with the computer's moves since. It lists them and shows the board, with that person to play again. Another `undo` takes back the move before that. There's no redo.
 
     undo
     Taken back:

@@ -19,7 +19,7 @@ pub const help = """
   weigh 4            see what a 4 would be worth on each vent
   weigh after s6e    advise whoever would play next, after a line of moves
   weigh 4 after s6e  the same, for a 4
-  undo               take back the last move that a person made
+  undo               take back the last move that a person made in this round
   look               show the pool again
   rules              explain the game
   quit               leave the game
