@@ -134,3 +134,12 @@ test "no invisible character makes a name or a different one, wherever it's put"
     }
   })
 }
+
+test "neither a braille blank nor a lone accent is a name, and the blank is no difference"
+    with scenarios {
+  with_tool(() => {
+    expect_refusal("\u{2800} Bo --seed 1", "blank")
+    expect_refusal("\u{301} Bo --seed 1", "blank")
+    expect_refusal("Ann Ann\u{2800} --seed 1", "the same name")
+  })
+}
