@@ -143,3 +143,51 @@ test "neither a braille blank nor a lone accent is a name, and the blank is no d
     expect_refusal("Ann Ann\u{2800} --seed 1", "the same name")
   })
 }
+
+// All the characters in one of Unicode's general categories.
+fn chars_in(category: Str) -> List<Char> {
+  ranges = unicode.category_ranges(category) else panic("it's a category")
+  var chars = List<Char>()
+  for range in ranges.chunks(2) {
+    for code in range[0]..=range[1] { chars.push(Char.of(u32(code)) else panic("it's a Char")) }
+  }
+
+  chars
+}
+
+test "no combining mark makes a name among blanks, and each may be part of one" {
+  blank = each("", " ", "\u{a0}", "\u{2800}", "\u{200b}")
+  for mark in chars_in("M") {
+    expect not is_name("{blank}{mark}") and not is_name("{mark}{blank}{mark}{blank}")
+    expect is_name("{blank}e{mark}")
+  }
+}
+
+test "every letter, number and symbol that can be seen is a name" {
+  for char in chars_in(each("L", "N", "P", "S")) {
+    is_seen = char != '\u{2800}' and not unicode.is_default_ignorable(char)
+    expect (char, is_name("{char}")) == (char, is_seen)
+  }
+}
+
+test "a braille blank is judged just as a space is, wherever it's put" with scenarios {
+  spaced =
+    each(" ", "  ", " Eddy", "eddy ", "Ed dy", " \u{301} ", "\u{200b} Ann ", "Ann Lee", "⠁ ⠃")
+  with_blanks = spaced.replace(" ", "\u{2800}")
+  with_tool(() => {
+    for others in ["", "Ann", "'Ann Lee'"] {
+      result = run_command("'{with_blanks}' {others} --seed 1")
+      expected = run_command("'{spaced}' {others} --seed 1")
+      expect result.exit_code == expected.exit_code
+      expect result.stdout.replace("\u{2800}", " ") == expected.stdout
+    }
+  })
+}
+
+test "accented letters, braille and emoji are names, and are printed as they were given"
+    with scenarios {
+  name = each("Zoë", "E\u{301}", "अनु", "⠁⠝⠝", "⠁\u{2800}⠃", "🐟", "❤\u{fe0f}", "#\u{fe0f}\u{20e3}")
+  with_tool(() => {
+    expect run_command("{name} Bo").stdout.contains("\n{name} to play.\n")
+  })
+}
