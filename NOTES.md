@@ -29,7 +29,7 @@ None.
 - A round has two dice for each player and one more, which is thrown away. Each round starts one seat further on.
 - People sit in the order that they're named, and the computer's seats come after theirs.
 - Equal highest scores are a tie.
-- Names have to differ by more than case, and can't be blank or have control characters. Invisible characters, such as a zero-width space, don't count as a difference or as a name.
+- Names have to differ by more than case, and can't be blank or have control characters. Invisible characters, such as a zero-width space, don't count as a difference or as a name. A braille blank counts as a space. A name with nothing visible but combining marks is blank, whether they're accents, vowel signs or enclosing marks.
 - The seats aren't evened out, though the first does best between two gentle computers.
 - The computer ignores the scores, and treats all rivals alike.
 - Advice comes only on request. `weigh` looks only at the move itself, and not at the replies.

@@ -8,6 +8,8 @@ A dice game for two to four players, at the terminal. One branching spring feeds
     tmp/main Ann -c 2 --skill sharp       # against two computer players that look ahead
     tmp/main --seed 1                     # the same spring and dice each time
 
+Names can't be blank, and have to differ by more than case. Invisible characters don't count, a braille blank counts as a space, and a name of only combining marks is blank. Other look-alikes aren't caught, such as a Latin `A` and a Greek `Α`.
+
 ## How to play
 On your turn, take one of the dice on offer, and play it on a vent.
 

@@ -3,7 +3,7 @@ import cli
 import io
 import ./computer { Skill }
 import ./pool { max_players }
-import ./session { Session, name_key }
+import ./session { Session, is_blank_name, name_key }
 
 // A dice game for two to four players. With no arguments, you play against the computer. Type
 // rules in the game to learn it.
@@ -25,7 +25,7 @@ Options is cli.Cli {
 }
 
 fn is_name(text: Str) -> Bool {
-  not name_key(text).is_empty() and not text.chars.any(char => char.is_unsafe_to_print())
+  not is_blank_name(text) and not text.chars.any(char => char.is_unsafe_to_print())
 }
 
 fn people(names: [Text]) -> List<Text> {

@@ -42,14 +42,24 @@ pub type Session {
 
 spec fn Session.awaits_person(self) -> Bool { @game.is_over() or @game.current_seat() < @people }
 
-// Names with the same key can't be told apart on the board, and one with an empty key is blank.
-pub fn name_key(name: Str) -> Text {
+// Names with the same key can't be told apart on the board.
+pub fn name_key(name: Str) -> Text { unicode.name_key(as_seen(name)) }
+
+// This can't go by the key, since folding the case turns one combining mark into a letter.
+pub fn is_blank_name(name: Str) -> Bool {
+  as_seen(name).chars.all(char => {
+    char.is_space() or unicode.category(char) is :nonspacing_mark | :spacing_mark | :enclosing_mark
+  })
+}
+
+// The name without its invisible characters, and with a space for each braille blank.
+fn as_seen(name: Str) -> Text {
   var visible = ""
   for char in name.chars {
     if not unicode.is_default_ignorable(char) { visible.push_char(char) }
   }
 
-  unicode.name_key(visible)
+  visible.replace("\u{2800}", " ")
 }
 
 pub fn Session.new(
