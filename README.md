@@ -92,12 +92,14 @@ Moves and scores:
 - Within a round, a move takes just the die that it names. A vent never holds more than three grains.
 - Everyone starts at 0. After a move, each player gains the weights of their dancing grains, and nothing else. The winners are exactly those with the highest score.
 - Only a legal move or an `undo` changes the game. So previews, forecasts, advice and refused moves cost nothing, and don't change what's rolled later.
+- A line is taken as `quit` exactly when that's its only word, in any case, and no other command ends a game before its last move. Splitting a line into words is only tested.
 
 Previews and advice:
 - A preview of one move gives every grain's fate, and making the move does exactly that.
 - Looking ahead tries a line's moves in order. A forecast's guesses are a gentle computer's moves, and go on to the end of the round.
 - If those moves are really played, each is legal and falls to the same player, and the flows, grains and scores come out as foreseen. So do the dice that are left, if the round isn't over. It's only tested that the right lines are refused, and that `weigh after` gives the advice that you'd then get.
 - The gains that `weigh` works out are what the move would really do to the points a turn, for the player and for the rivals together. Picking the best move, and noticing that the rivals' gains and losses cancel, are only tested.
+- The grains that are picked out as yours to lose to a stone are exactly those of yours that it would take from the pool. It's only tested that `weigh` prints them, for the right player and in a preview's order.
 - The dice of later rounds make no difference to the computer's move, the board, the advice, a forecast or the preview of a legal move or of a line. It isn't proved that nothing else gives them away, such as the text around the board or the reply to `undo`.
 
 Taking a move back:
@@ -109,9 +111,11 @@ Taking a move back:
 - The order of turns and the rounds, for every turn at each size of table. The proofs take them as given.
 - The dice. Each is the seed's next roll however the game is played, and over 400 games the faces are about equally common in every round.
 - What's printed. In generated games for two, three and four players, each board and the last line are compared with the game, each preview, report and refusal with the boards around it, and the advice with the previews. From every turn, a random line's preview, forecast, advice and refusals are compared with really playing it.
-- What `undo` prints. Generated games with undos, for any mix of people and computers, are compared with starting again and retyping the moves that were kept.
+- That the picture fits in 80 columns, and has its bars just when they fit. The widest picture is tried with each name that the game gives, and every board is measured in generated games against the computer.
+- What `undo` prints. Generated games with undos, for any mix of people and computers, are compared with starting again and retyping the moves that were kept. What it takes back is also compared with what `help` promises.
 - How well the computer plays. Each skill is compared with really playing its moves out, in every seat.
 - That of the moves that score best, a gentle computer takes one that washes away the least of its own grains. `weigh` picks each die's best vent in the same way.
+- Which names are refused. Every combining mark, letter, number and symbol is tried.
 - Reading a typed line as a command, the command line, the end of the input and the exit codes.
 
 ## What's checked at run time
