@@ -19,7 +19,7 @@ fn number(word: Str) -> Int { word.to_int() else panic("{word} isn't a number") 
 
 // The words of a row that stand under one heading, up to the next one.
 fn words_under(header: Str, row: Str, heading: Str, next: Str = "") -> List<Text> {
-  chars = row.pad_end(500).char_list()
+  chars = row.pad_end(header.size).char_list()
   end = if next == "" { chars.size } else { header.cut_text(next).0.size }
   cell = chars[header.cut_text(heading).0.size..end].map(char => "{char}").join("")
   cell.words().map(word => "{word}")
@@ -365,12 +365,12 @@ test "every board of a game against the computer fits in 80 columns, the last on
   }
 }
 
-// Really plays the stone, and returns the labels of the player's grains that leave the board.
-fn grains_lost_to(take session: Session, stone: Move) -> List<Text> {
+// Really plays the stone, and returns the labels of the player's grains that leave the board. A
+// refused stone takes none.
+fn grains_lost_to(take session: Session, before: Board, stone: Move) -> List<Text> {
   player = names[session.game.current_seat()]
-  before = read_board(session.respond("look"))
-  _ = session.respond(stone.text())
-  after = read_board(session.respond("look"))
+  (_, some(next_board)) = session.respond(stone.text()).cut_text("\n\n") else return []
+  after = read_board(next_board)
   gone = before.grains.filter(grain => {
     not after.grains.any(kept => DrawnGrain { ..kept, is_dancing: grain.is_dancing } == grain)
   })
@@ -385,8 +385,9 @@ test "the grains that weigh names are just those of mine that the stone takes of
   var session = Session(names[..players], seed), rng = random.stream(seed, 1)
   while not session.is_finished() {
     pips = session.game.tray[rng.below(session.game.tray.size)]
+    board = read_board(session.respond("look"))
     for vent, row in advice_rows(session.respond("weigh {pips}")) {
-      lost = grains_lost_to(session, Move { role: :stone, pips, vent })
+      lost = grains_lost_to(session, board, Move { role: :stone, pips, vent })
       named = (row[2].cut_text("washes away ").1 else "").words().map(label => "{label}")
       expect named.sorted() == lost.sorted()
       expect lost.is_empty() or not row[2].contains("no change")
