@@ -8,7 +8,7 @@ A dice game for two to four players, at the terminal. One branching spring feeds
     tmp/main Ann -c 2 --skill sharp       # against two computer players that look ahead
     tmp/main --seed 1                     # the same spring and dice each time
 
-Names can't be blank, and have to differ by more than case. Invisible characters don't count, a braille blank counts as a space, and a name of only combining marks is blank. Other look-alikes aren't caught, such as a Latin `A` and a Greek `Α`.
+Names can't be blank or have control characters, and have to differ by more than case. Invisible characters don't count, a braille blank counts as a space, and a name of only combining marks is blank. Other look-alikes aren't caught, such as a Latin `A` and a Greek `Α`.
 
 ## How to play
 On your turn, take one of the dice on offer, and play it on a vent.
@@ -16,7 +16,7 @@ On your turn, take one of the dice on offer, and play it on a vent.
 - **As a stone** (`stone 4 B`), it narrows the vent by its number, for good. The water goes to the other vents. Those that are wide, or near along the pipes, tend to gain the most, but a drop can go to any of them.
 - **As a grain** (`grain 4 B`), it weighs its number. A grain of weight w dances in a flow from 2w to 2w + 2. It rests in a weaker one, and washes away in a stronger one. A vent holds three grains.
 
-After every turn, no matter whose, each dancing grain scores its weight. A round goes around the table and back. The highest score after six rounds wins, or after four with four players.
+After every turn, no matter whose, each dancing grain scores its weight. A round goes around the table and back. The highest score after six rounds wins, or after four with four players. Equal highest scores are a tie.
 
 Put `preview` before a move to see what it would do. `weigh` gives the best use of each die, and `weigh 4` what a 4 is worth on each vent. A stone's entry ends with any of your own grains that it would wash away, dancing or resting, as in `you -5, washes away Bo:4 Bo:1`. `rules` and `help` say more, and first letters will do, as in `g4b`. Only `quit` has to be typed in full, since a game isn't saved.
 
@@ -76,7 +76,7 @@ Here is the start of `tmp/main Ann Bo --seed 1`:
       Eddy: stone 4 F
       You: grain 5 F
 
-It only goes back within the round. Once the next round's dice have been shown, the earlier moves stand, since you'd be choosing again with those dice in mind. So preview your last move of a round.
+It only goes back within the round. Once the next round's dice have been shown, the earlier moves stand, since you'd be choosing again with those dice in mind. So preview your last move of a round. The game ends as soon as its last move is made, so that move stands too.
 
 ## What's proved
 These hold for any spring, two to four players and any run of moves. They're about what the game works out. **Reading what you type, and all that's printed, are only tested**, and so are the order of turns and where a round ends. The proofs don't rule out a crash.
