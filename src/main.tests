@@ -47,6 +47,55 @@ test "the game ends with its last move, and no undo is read after it" with scena
   })
 }
 
+test "a tie ends the game too, and nothing is read after it" with scenarios {
+  moves = "g5b s5a s2a g2a g3a s1b s3d g5c s2d s4d s1d g4d undo".replace(" ", "\n")
+  with_tool(() => {
+    ended = run_command("--seed 37", input: moves)
+    expect ended.exit_code == 0 and ended.stdout.ends_with("""
+      The pool at the end
+      spring      width  flow           lifts  dancing  resting
+      ─┬─┬─── A       1     3  ≈~       1               Eddy:6 You:2 You:3
+       │ └─── B  sealed     0           -               You:5
+       └─┬─┬─ C  sealed     0           -               You:5
+         │ └─ D       4     7  ≈≈≈~     3               Eddy:5 Eddy:5 You:4
+         └─┬─ E      11    14  ≈≈≈≈≈≈≈  6
+           └─ F      10    12  ≈≈≈≈≈≈   5 6
+      Score: You 35, Eddy 35
+      You and Eddy tied with 35 points.
+      To get this spring and these dice again, use --seed 37.
+
+      """)
+  })
+}
+
+test "odd lines are each answered, even with CR LF or no newline at the end" with scenarios {
+  lines = "r\n\ndance\npreview,g5f\ng5f , s4f\np g5,f\nw 7 a g5f, x\nq2\nw5a g4e\r\nG5F"
+  var session = Session(["Ann", "Bo"], 1)
+  expected = session.opening() + session.respond("rules") + session.respond("look") + """
+    That isn't a command. Type help to list them.
+    That isn't a command. Type help to list them.
+    That's more than the command takes. Type help to see how it goes.
+    Move 1: Name a vent from A to F, as in: grain 4 B
+    Name a die from 1 to 6, as in: grain 4 B, or weigh 4
+    That's more than the command takes. Type help to see how it goes.
+    Then Bo would choose from [5] [6] [6] [6].
+    The change in points a turn, until someone moves the water again:
+    vent  grain 5  stone 5
+    A     rests    no change
+    B     rests    no change
+    C     rests    no change
+    D     rests    no change
+    E     rests    rivals -4
+    F     Bo +5    no change
+    {session.respond("grain 5 F")}To get this spring and these dice again, use --seed 1.
+
+    """
+  with_tool(() => {
+    result = run_command("Ann Bo --seed 1", input: lines)
+    expect result.exit_code == 0 and result.stdout == expected
+  })
+}
+
 test "it exits with 1 if it can't print" with scenarios {
   with_tool(() => {
     game = start_command("Ann Bo", has_piped_output: true)
@@ -101,6 +150,7 @@ test "a bad command line is refused" with scenarios {
     expect_refusal("A B C D E", "two to four players")
     expect_refusal("--computers 0", "two to four players")
     expect_refusal("Ann Bo --computers 3", "two to four players")
+    expect_refusal("Ann Bo -c 3 --seed 1", "two to four players")
     expect_refusal("--skill perfect", "--skill")
     expect_refusal("Ann ann", "the same name")
     expect_refusal("Ann ' '", "blank")

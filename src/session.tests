@@ -56,6 +56,29 @@ test "help shows each way to look ahead" {
   }
 }
 
+test "the rules are told in full" {
+  expect first_reply(each("rules", "r")) == """
+    One spring feeds six vents, and their flows always add up to 36.
+    On your turn, take one of the dice and play it in one of two ways.
+
+    A stone narrows a vent by its number, for good. The water that it holds back
+    goes to the other vents. Those that are wide, or near along the pipes, tend to
+    gain the most, but a drop can go to any of them, so preview to be sure. A vent
+    that's narrowed to nothing is sealed. The last open vent can't be sealed.
+
+    A grain weighs its number, and sits on an open vent. A vent holds three.
+      weight           1     2     3     4      5      6
+      dances in flow  2-4   4-6   6-8   8-10  10-12  12-14
+    In a weaker flow it rests, and waits. In a stronger one it washes away.
+
+    After every turn, no matter whose, each dancing grain scores its weight.
+
+    A round goes around the table and back, so you take two dice in each. A game
+    has six rounds, or four with four players, and the highest score wins.
+
+    """
+}
+
 test "the rules give the ranges that the game uses" {
   ranges =
     [1, 2, 3, 4, 5, 6].map(weight => "{pool.weakest_lift(weight)}-{pool.strongest_lift(weight)}")
@@ -103,7 +126,24 @@ test "a stone that moves points from one rival to another isn't weighed as no ch
   var session = Session(["Ann", "Bo", "Cy", "Dee"], 374)
   for line in ["s2f", "g3b", "s4e", "s3f", "g3e", "s3c", "s2e"] { _ = session.respond(line) }
   expect session.respond("preview stone 5 f").ends_with("Ann 0→0, Bo 0→3, Cy 0→0, Dee 3→0\n")
-  expect session.respond("weigh 5").ends_with("  rivals +3 -3\n")
+  expect session.respond("weigh 5") == """
+    The change in points a turn, until someone moves the water again:
+    vent  grain 5  stone 5
+    A     rests    rivals +3
+    B     rests    no change
+    C     rests    no change
+    D     rests    no change
+    E     rests    rivals +3 -3
+    F     rests    rivals +3 -3
+
+    """
+  expect session.respond("weigh") == """
+    The change in points a turn, until someone moves the water again:
+    die  best as a grain  best as a stone
+    [1]  A: washes away   B: no change
+    [5]  E: rests         B: no change
+
+    """
 }
 
 test "the computer takes its turns as soon as a person has moved" {
@@ -739,4 +779,91 @@ test "a board of exactly 80 columns keeps its bars" {
     You to play.
 
     """)
+}
+
+test "with one vent left, a move is refused for its stone, its vent or its die" {
+  var session = two_vents_left()
+  expect session.respond("s2d")
+    .starts_with("Bo played stone 2 D.\n  D is sealed. Flows: D 14→0, F 22→36\n\n")
+  expect session.respond("s3f") == "F is the last open vent, and can't be sealed.\n"
+  expect session.respond("g3a") == "A is sealed, and takes no more dice.\n"
+  expect session.respond("s1f") == "There's no 1 among the dice.\n"
+  expect session.respond("g3f") == """
+    Ann played grain 3 F.
+      Ann:3 on F washes away
+
+    Round 6 of 6. Still to play: Bo, Ann, Ann, Bo
+    spring      width  flow                      lifts  dancing  resting
+    ─┬─┬─┬─ A  sealed     0                      -
+     │ │ └─ B  sealed     0                      -
+     │ └─┬─ C  sealed     0                      -
+     │   └─ D  sealed     0                      -
+     └─┬─── E  sealed     0                      -
+       └─── F       3    36  ≈≈≈≈≈≈≈≈≈≈≈≈≈≈≈≈≈≈  -
+    Score: Ann 0, Bo 0
+    Dice:  [1] [2] [3] [3] [6]
+    Bo to play.
+
+    """
+}
+
+test "the computer plays under its spare name if a person has one of the others" {
+  var session = Session(["eddy"], 1, computers: 3)
+  reply = session.respond("g5f")
+  expect reply.lines().filter(line => line.contains(" played ")) == [
+    "eddy played grain 5 F.",
+    "Brook played grain 4 E.",
+    "Rill played grain 3 D.",
+    "Beck played stone 1 F.",
+    "Beck played stone 6 F.",
+    "Rill played grain 1 A.",
+    "Brook played stone 1 D.",
+  ]
+  expect reply.ends_with(
+    "Score: eddy 15, Brook 12, Rill 13, Beck 0\nDice:  [6] [6]\neddy to play.\n"
+  )
+}
+
+test "a name in wide characters lines up, and takes the place of the bars" {
+  name = "砂の踊り子と泉の番人と川の娘と海"
+  var session = Session([name, "Bo"], 1)
+  with_bars = session.respond("look")
+  expect session.respond("g5f") == """
+    {name} played grain 5 F.
+      {name}:5 on F dances
+
+    Round 1 of 6. Still to play: Bo, Bo, {name}
+    spring     width  flow  lifts  dancing                             resting
+    ─┬─┬─┬─ A     10     4  1 2
+     │ │ └─ B     10     4  1 2
+     │ └─┬─ C     12     4  1 2
+     │   └─ D     15     6  2 3
+     └─┬─── E     13     8  3 4
+       └─── F     15    10  4 5    {name}:5
+    Score: {name} 5 (+5 a turn), Bo 0
+    Dice:  [4] [6] [6] [6]
+    Bo to play.
+
+    """
+  expect session.respond("w a g4e, s6d") == """
+    Then {name} would choose from [6] [6].
+    The change in points a turn, until someone moves the water again:
+    die  best as a grain  best as a stone
+    [6]  E: rests         E: rivals -4
+
+    """
+  expect with_bars.contains("≈")
+  expect session.respond("undo") == "Taken back:\n  {name}: grain 5 F\n\n{with_bars}"
+}
+
+test "with two people and a computer, each undo goes back to the last person who moved" {
+  var session = Session(["Ann", "Bo"], 1, computers: 1)
+  boards = boards_before(edit session, "g5f g4e")
+  with_replies = "Taken back:\n  Eddy: stone 1 F\n  Eddy: grain 3 D\n  Bo: grain 4 E\n\n{boards[1]}"
+  expect session.respond("undo") == with_replies
+
+  later = boards_before(edit session, "g4e s6d")
+  expect session.respond("undo") == "Taken back:\n  Bo: stone 6 D\n\n{later[1]}"
+  expect session.respond("undo") == with_replies
+  expect session.respond("undo") == "Taken back:\n  Ann: grain 5 F\n\n{boards[0]}"
 }
