@@ -114,8 +114,7 @@ pub fn move_report(
   names: [Text],
 ) -> Text {
   "{player} played {placement_text(placement)}.\n"
-    + water_report(placement, before, outcome.pool)
-    + fate_lines(changed(outcome.fates), names)
+    + account(placement, before, outcome, :changes, names)
 }
 
 // Lists the moves that were taken back, latest first.
@@ -131,9 +130,7 @@ pub fn undo_report(moves: [PastMove], names: [Text]) -> Text {
 // Tells what a move would do to the water, to every grain and to everyone's points.
 pub fn preview_report(placement: Placement, before: Pool, outcome: Outcome, names: [Text]) -> Text {
   "If you play {placement_text(placement)}:\n"
-    + water_report(placement, before, outcome.pool)
-    + fate_lines(outcome.fates, names)
-    + income_report(before, outcome.pool, names)
+    + account(placement, before, outcome, :everything, names)
 }
 
 // Tells what the coming turns would do if they were these moves, or why they can't be.
@@ -153,21 +150,38 @@ pub fn forecast(game: Game, moves: [Placement], names: [Text]) -> Text {
 fn turns_report(ahead: Lookahead, names: [Text]) -> Text {
   var report = ""
   for at, turn in ahead.turns {
-    fates = if at == ahead.turns.size - 1 {
-      turn.outcome.fates
-    } else {
-      changed(turn.outcome.fates)
-    }
-
+    detail: Detail = if at == ahead.turns.size - 1 { :everything } else { :changes_and_points }
     note = if turn.is_guess { " (a guess)" } else { "" }
     report += "{at + 1}. {names[turn.before.current_seat()]}: {placement_text(turn.placement)}{note}\n"
-      + water_report(turn.placement, turn.before.pool, turn.outcome.pool)
-      + fate_lines(fates, names)
-      + income_report(turn.before.pool, turn.outcome.pool, names)
+      + account(turn.placement, turn.before.pool, turn.outcome, detail, names)
   }
 
   totals = List.filled_by(names.size, seat => "{names[seat]} {ahead.scores()[seat]}")
   "{report}Score then: {totals.join(", ")}\n"
+}
+
+// How much is told of a move.
+table Detail         | has_every_grain: Bool | has_points: Bool {
+  changes            | false                 | false
+  changes_and_points | false                 | true
+  everything         | true                  | true
+}
+
+// What a move does to the water, to the grains and to the points a turn.
+fn account(
+  placement: Placement,
+  before: Pool,
+  outcome: Outcome,
+  detail: Detail,
+  names: [Text],
+) -> Text {
+  var lines = water_report(placement, before, outcome.pool)
+  for fate in outcome.fates {
+    if detail.has_every_grain or fate.before != fate.after { lines += fate_line(fate, names) }
+  }
+
+  if detail.has_points { lines += income_report(before, outcome.pool, names) }
+  lines
 }
 
 fn income_report(before: Pool, after: Pool, names: [Text]) -> Text {
@@ -197,12 +211,6 @@ fn water_report(placement: Placement, before: Pool, after: Pool) -> Text {
   opening = if width == 0 { "is sealed" } else { "narrows to {width}" }
   water = if changes.is_empty() { "No flow changes." } else { "Flows: {changes.join(", ")}" }
   "  {vent_letter(placement.vent)} {opening}. {water}\n"
-}
-
-fn changed(fates: [Fate]) -> List<Fate> { fates.filter(fate => fate.before != fate.after) }
-
-fn fate_lines(fates: [Fate], names: [Text]) -> Text {
-  fates.map(fate => fate_line(fate, names)).join("")
 }
 
 fn fate_line(fate: Fate, names: [Text]) -> Text {
