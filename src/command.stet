@@ -1,18 +1,9 @@
 // Reads what a player types.
 import ./pool { Pips, Placement, Role }
+import ./question { Question }
 import ./spring { Vent }
 
-pub type Command =
-  | place(Placement)
-  | preview(List<Placement>)
-  | forecast(List<Placement>)
-  | weigh(Pips?)
-  | weigh_after(Pips?, List<Placement>)
-  | undo
-  | look
-  | rules
-  | help
-  | quit
+pub type Command = place(Placement) | ask(Question) | undo | look | rules | help | quit
 
 pub table Mistake | message: Str {
   unknown_command | "That isn't a command. Type help to list them."
@@ -35,12 +26,12 @@ pub fn parse(line: Str) -> Command {
   words = split_words(line.lower_ascii())
   [first, ..] = words else return :look
   if parse_role(first) is not none { return :place(parse_placement(words)) }
-  if first is "preview" | "p" { return :preview(parse_moves(words[1..])) }
+  if first is "preview" | "p" { return :ask(:preview(parse_moves(words[1..]))) }
   if first is "forecast" | "f" {
-    return :forecast(if words.size == 1 { [] } else { parse_moves(words[1..]) })
+    return :ask(:forecast(if words.size == 1 { [] } else { parse_moves(words[1..]) }))
   }
 
-  if first is "weigh" | "w" { return parse_weigh(words[1..]) }
+  if first is "weigh" | "w" { return :ask(parse_weigh(words[1..])) }
 
   command: Command = match first {
     "undo" | "u" => :undo
@@ -90,7 +81,7 @@ fn parse_placement(words: [Text]) -> Placement {
   Placement { role, pips, vent }
 }
 
-fn parse_weigh(words: [Text]) -> Command {
+fn parse_weigh(words: [Text]) -> Question {
   at = words.find_where(word => word is "after" | "a") else return :weigh(parse_optional_die(words))
   die = parse_optional_die(words[..at])
   :weigh_after(die, parse_moves(words[at + 1..]))

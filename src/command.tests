@@ -3,22 +3,22 @@ import ./samples { grain, stone }
 expect parse(each("grain 4 B", "  GRAIN\t4  b ", "g 4 b", "g4b")) == :place(grain(4, 1))
 expect parse("stone 1 a") == :place(stone(1, 0))
 expect parse("s6f") == :place(stone(6, 5))
-expect parse(each("preview stone 3 C", "p s3c")) == :preview([stone(3, 2)])
+expect parse(each("preview stone 3 C", "p s3c")) == :ask(:preview([stone(3, 2)]))
 
 expect parse(each("preview stone 6 E, grain 5 F", "p s6e,g5f", "P S6E , g 5 f", "p s6e ,g5f"))
-  == :preview([stone(6, 4), grain(5, 5)])
+  == :ask(:preview([stone(6, 4), grain(5, 5)]))
 
-expect parse(each("forecast", " F ")) == :forecast([])
+expect parse(each("forecast", " F ")) == :ask(:forecast([]))
 
 expect parse(each("forecast stone 6 E, grain 5 F", "f s6e,g5f"))
-  == :forecast([stone(6, 4), grain(5, 5)])
+  == :ask(:forecast([stone(6, 4), grain(5, 5)]))
 
-expect parse("weigh") == :weigh(none)
-expect parse(each("weigh 5", "w5")) == :weigh(5)
-expect parse(each("weigh after stone 6 A", "w a s6a")) == :weigh_after(none, [stone(6, 0)])
+expect parse("weigh") == :ask(:weigh(none))
+expect parse(each("weigh 5", "w5")) == :ask(:weigh(5))
+expect parse(each("weigh after stone 6 A", "w a s6a")) == :ask(:weigh_after(none, [stone(6, 0)]))
 
 expect parse(each("weigh 4 AFTER s6a, g5f", "w 4 a s6a,g5f", "w4a s6a ,g5f"))
-  == :weigh_after(4, [stone(6, 0), grain(5, 5)])
+  == :ask(:weigh_after(4, [stone(6, 0), grain(5, 5)]))
 
 expect parse(each("undo", "u", " U ")) == :undo
 expect parse(each("", "  ", "look", "l")) == :look
@@ -69,7 +69,7 @@ test "every placement is read as it's typed, in full or by first letters" {
   letter = "ABCDEF"[vent..=vent]
   for typed in ["{role.name} {pips} {letter}", "{role.name[..1]}{pips}{letter.lower_ascii()}"] {
     expect parse(typed) == :place(placement)
-    expect parse("preview {typed}") == :preview([placement])
+    expect parse("preview {typed}") == :ask(:preview([placement]))
   }
 }
 

@@ -1,8 +1,8 @@
 import ./computer { Skill }
 import ./pool { Grain, Role }
+import ./question { Question, answer }
 import ./samples { grain, stone }
 import ./spring { Vent }
-import ./view
 
 fn turn_order(players: PlayerCount) -> List<Int> {
   List.filled_by(turn_count(players), turn => seat_at(players, turn))
@@ -144,9 +144,10 @@ test "other dice in later rounds change neither the computer's move nor the advi
       expect computer.choose(game, skill) == computer.choose(other, skill)
     }
 
-    expect view.dice_advice(game, names) == view.dice_advice(other, names)
-    expect view.vent_advice(game, game.tray[0], names)
-      == view.vent_advice(other, game.tray[0], names)
+    for asked in [Question.weigh(none), :weigh(game.tray[0])] {
+      expect answer(game, asked, names) == answer(other, asked, names)
+    }
+
     _ = game.play(computer.choose(game, :gentle))
   }
 }
@@ -162,12 +163,10 @@ test "other dice in later rounds change nothing that looking ahead shows" {
   for _ in 0..2 * players + 2 {
     moves.push(computer.choose(played, :gentle))
     _ = played.play(moves[moves.size - 1])
-    seated = names[..players]
-    expect view.line_preview(game, moves, seated) == view.line_preview(other, moves, seated)
-    expect view.forecast(game, moves, seated) == view.forecast(other, moves, seated)
-    for die in 0..=6 {
-      expect view.advice_after(game, moves, Pips.of(die), seated)
-        == view.advice_after(other, moves, Pips.of(die), seated)
+    var questions: List<Question> = [:preview(moves), :forecast(moves)]
+    for die in 0..=6 { questions.push(:weigh_after(Pips.of(die), moves)) }
+    for asked in questions {
+      expect answer(game, asked, names[..players]) == answer(other, asked, names[..players])
     }
   }
 }

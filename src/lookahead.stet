@@ -7,8 +7,8 @@ part proofs/lookahead
 
 pub data Turn { before: Game, placement: Placement, is_guess: Bool, outcome: Outcome }
 
-// `at` is the move's position in its line, from 0.
-pub data RefusedMove { at: Size, refusal: Refusal }
+// `at` is the move's position, from 0, in a line of `move_count` moves.
+pub data RefusedMove { at: Size, move_count: Size, placement: Placement, refusal: Refusal }
 
 pub type Lookahead {
   pub readonly turns: List<Turn> = [],
@@ -37,7 +37,9 @@ pub fn Lookahead.new(game: Game, moves: [Placement]) -> Lookahead {
 
   var ahead = Lookahead { game: game.without_later_dice(), round: game.round() }
   for at, placement in moves {
-    ahead.play(placement, is_guess: false) catch refusal { fail RefusedMove { at, refusal } }
+    ahead.play(placement, is_guess: false) catch refusal {
+      fail RefusedMove { at, move_count: moves.size, placement, refusal }
+    }
   }
 
   ahead

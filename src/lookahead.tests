@@ -11,11 +11,15 @@ test "each move is the next player's, and scores with the grains that the earlie
 test "a move can't use a die or a vent that an earlier one used up" {
   expect Lookahead(Game(2, 1), [grain(5, 5), grain(5, 4), grain(1, 0)]) fails RefusedMove {
     at: 1,
+    move_count: 3,
+    placement: grain(5, 4),
     refusal: :not_on_offer,
   }
 
   expect Lookahead(Game(2, 1), [stone(6, 0), stone(4, 0), grain(6, 0)]) fails RefusedMove {
     at: 2,
+    move_count: 3,
+    placement: grain(6, 0),
     refusal: :vent_is_sealed,
   }
 }
@@ -38,7 +42,13 @@ test "from any turn, a line reaches the end of the round and no further" (
     for at, start in starts {
       expect Lookahead(start, moves[at..]).scores() == game.scores
       _ = Lookahead(start, moves[at..] + [extra]) catch refused {
-        expect refused == RefusedMove { at: moves.size - at, refusal: :round_is_over }
+        expect refused == RefusedMove {
+          at: moves.size - at,
+          move_count: moves.size - at + 1,
+          placement: extra,
+          refusal: :round_is_over,
+        }
+
         continue
       }
 

@@ -5,6 +5,7 @@ import ./computer { Skill }
 import ./game { Game, PastMove }
 import ./guide
 import ./pool { Placement }
+import ./question
 import ./view
 
 part proofs/session
@@ -105,10 +106,6 @@ pub fn Session.respond(edit self, line: Str) -> Text {
   @obey(typed)
 }
 
-spec fn looks_ahead(typed: Command) -> Bool {
-  typed is :preview(_) | :forecast(_) | :weigh_after(_, _)
-}
-
 fn Session.obey(edit self, typed: Command) -> Text {
   // Nothing but a legal move or an undo changes the game.
   claim identical(@game, old @game)
@@ -119,7 +116,7 @@ fn Session.obey(edit self, typed: Command) -> Text {
   // one of the computer's seats, and is the one that the computer chooses at its skill. Looking
   // ahead also makes moves, but the claim above shows that they're only made on a copy.
   claim before Game.play(game, placement) {
-    looks_ahead(typed)
+    typed is :ask(_)
       or if Game.play never called {
         identical(game, old @game) and typed == :place(placement)
       } else {
@@ -131,7 +128,7 @@ fn Session.obey(edit self, typed: Command) -> Text {
   }
 
   // The game is left just as those moves left it.
-  claim if not looks_ahead(typed) and Game.play returned _ {
+  claim if typed is not :ask(_) and Game.play returned _ {
     last Game.play(after) returned _ and identical(@game, after)
   } else {
     typed == :undo or identical(@game, old @game)
@@ -155,28 +152,8 @@ fn Session.obey(edit self, typed: Command) -> Text {
 
   claim @has_quit == (old @has_quit or typed == :quit)
 
-  // The preview that's shown is of the move that was typed, in the game as it stands.
-  claim if typed is :preview([placement]) and @game.allows(placement) {
-    result == view.preview_report(placement, @game.pool, @game.preview(placement), @names)
-  }
-
-  // Looking ahead starts from the game as it stands, and says nothing more than these, which can't
-  // see the dice of later rounds.
-  claim match typed {
-    :preview(moves) if moves.size != 1 => result == view.line_preview(@game, moves, @names)
-    :forecast(moves) => result == view.forecast(@game, moves, @names)
-    :weigh_after(die, moves) => result == view.advice_after(@game, moves, die, @names)
-    else => true
-  }
-
-  // `weigh` says nothing but the advice, which can't see the dice of later rounds.
-  claim if typed is :weigh(die) {
-    result == match die {
-      none => view.dice_advice(@game, @names)
-      some(pips) if @game.tray.has(pips) => view.vent_advice(@game, pips, @names)
-      some(pips) => view.no_such_die(pips)
-    }
-  }
+  // A question is about the game as it stands, and gets nothing but its answer.
+  claim if typed is :ask(asked) { result == question.answer(@game, asked, @names) }
 
   match typed {
     :place(placement) => {
@@ -184,19 +161,7 @@ fn Session.obey(edit self, typed: Command) -> Text {
       replies = @play_computers()
       "{report}{replies}\n{@situation()}"
     }
-    :preview([placement]) => {
-      outcome = @game.preview(placement) catch refusal {
-        return view.refusal_text(refusal, placement)
-      }
-
-      view.preview_report(placement, @game.pool, outcome, @names)
-    }
-    :preview(moves) => view.line_preview(@game, moves, @names)
-    :forecast(moves) => view.forecast(@game, moves, @names)
-    :weigh(none) => view.dice_advice(@game, @names)
-    :weigh(some(pips)) if @game.tray.has(pips) => view.vent_advice(@game, pips, @names)
-    :weigh(some(pips)) => view.no_such_die(pips)
-    :weigh_after(die, moves) => view.advice_after(@game, moves, die, @names)
+    :ask(asked) => question.answer(@game, asked, @names)
     :undo => @undo()
     :look => @situation()
     :rules => guide.rules

@@ -11,7 +11,7 @@ const pipe_columns = 7
 
 const window_columns = 80
 
-const round_is_over = "The round is over by then.\n"
+pub const round_is_over = "The round is over by then.\n"
 pub const nothing_to_undo = "There's no move to take back.\n"
 
 pub const too_late_to_undo =
@@ -133,21 +133,9 @@ pub fn preview_report(placement: Placement, before: Pool, outcome: Outcome, name
     + account(placement, before, outcome, :everything, names)
 }
 
-// Tells what the coming turns would do if they were these moves, or why they can't be.
-pub fn line_preview(game: Game, moves: [Placement], names: [Text]) -> Text {
-  ahead = Lookahead(game, moves) catch refused { return line_refusal_text(refused, moves) }
-  turns_report(ahead, names)
-}
-
-// The same, going on to the end of the round with guesses.
-pub fn forecast(game: Game, moves: [Placement], names: [Text]) -> Text {
-  var ahead = Lookahead(game, moves) catch refused { return line_refusal_text(refused, moves) }
-  ahead.guess_the_rest()
-  turns_report(ahead, names)
-}
-
-// The last turn lists every grain, and earlier ones just those that they change.
-fn turns_report(ahead: Lookahead, names: [Text]) -> Text {
+// Tells what the coming turns would do. The last lists every grain, and earlier ones just those
+// that they change.
+pub fn turns_report(ahead: Lookahead, names: [Text]) -> Text {
   var report = ""
   for at, turn in ahead.turns {
     detail: Detail = if at == ahead.turns.size - 1 { :everything } else { :changes_and_points }
@@ -236,9 +224,9 @@ pub fn refusal_text(refusal: Refusal, placement: Placement) -> Text {
   }
 }
 
-fn line_refusal_text(refused: RefusedMove, moves: [Placement]) -> Text {
-  message = refusal_text(refused.refusal, moves[refused.at])
-  if moves.size == 1 { message } else { about_move(refused.at, message) }
+pub fn line_refusal_text(refused: RefusedMove) -> Text {
+  message = refusal_text(refused.refusal, refused.placement)
+  if refused.move_count == 1 { message } else { about_move(refused.at, message) }
 }
 
 // Says which of several moves a message is about.
@@ -246,23 +234,14 @@ pub fn about_move(at: Size, message: Str) -> Text { "Move {at + 1}: {message}" }
 
 pub fn no_such_die(pips: Pips) -> Text { "There's no {pips} among the dice.\n" }
 
-// The advice for whoever would play after these moves, about one die or all of them.
-pub fn advice_after(game: Game, moves: [Placement], die: Pips?, names: [Text]) -> Text {
-  ahead = Lookahead(game, moves) catch refused { return line_refusal_text(refused, moves) }
-  next = ahead.next_turn() else return round_is_over
-  player = names[next.current_seat()]
-  weighed = match die {
-    none => dice_advice(next, names, player)
-    some(pips) if next.tray.has(pips) => vent_advice(next, pips, names, player)
-    some(pips) => return no_such_die(pips)
-  }
-
-  "Then {player} would choose from {dice_text(next.tray)}.\n{weighed}"
+// Says who would be playing in this game, after a line of moves has led to it.
+pub fn next_choice(game: Game, names: [Text]) -> Text {
+  "Then {names[game.current_seat()]} would choose from {dice_text(game.tray)}.\n"
 }
 
 // The best use of each die on offer, as a grain and as a stone. `player` is what to call the
 // current player.
-pub fn dice_advice(game: Game, names: [Text], player: Str = "you") -> Text {
+pub fn dice_advice(game: Game, names: [Text], player: Str) -> Text {
   var rows: List<List<Text>> = [["die", "best as a grain", "best as a stone"]]
   for pips in Set.of(game.tray) {
     cells = Role.all.map(role => {
@@ -278,7 +257,7 @@ pub fn dice_advice(game: Game, names: [Text], player: Str = "you") -> Text {
 }
 
 // What one die would be worth on each vent.
-pub fn vent_advice(game: Game, pips: Pips, names: [Text], player: Str = "you") -> Text {
+pub fn vent_advice(game: Game, pips: Pips, names: [Text], player: Str) -> Text {
   var rows: List<List<Text>> = [["vent", "grain {pips}", "stone {pips}"]]
   by_role = Role.all.map(role => current_choices(game, role, pips))
   for vent in 0..spring.vent_count {
@@ -350,18 +329,4 @@ pub proof fn later_dice_are_hidden(
   claim dice_advice(game, names, player) == dice_advice(other, names, player)
   claim vent_advice(game, pips, names, player) == vent_advice(other, pips, names, player)
   claim board(game, names) == board(other, names)
-}
-
-// So is all that looking ahead prints, even for a bad line.
-pub proof fn looking_ahead_hides_later_dice(
-  game: Game,
-  other: Game,
-  moves: [Placement],
-  die: Pips?,
-  names: [Text],
-) {
-  require game.looks_like(other)
-  claim line_preview(game, moves, names) == line_preview(other, moves, names)
-  claim forecast(game, moves, names) == forecast(other, moves, names)
-  claim advice_after(game, moves, die, names) == advice_after(other, moves, die, names)
 }
