@@ -1,6 +1,7 @@
 // These tests run the real main on a simulated machine.
 import unicode
 import server/scenarios { becomes_true, run_command, start_command }
+import ./samples { moves_to_last_round }
 
 fn with_tool(scene: fn()) { scenarios.run(main, autostart: false, scene) }
 
@@ -39,7 +40,7 @@ test "the end of the input is the same as quit, and nothing is read after quit" 
 }
 
 test "the game ends with its last move, and no undo is read after it" with scenarios {
-  moves = "g5f s5e s1e g5f g4a g6a s2c g4b s2c s6e s3c g4b".replace(" ", "\n")
+  moves = "{moves_to_last_round} s3c g4b".replace(" ", "\n")
   with_tool(() => {
     ended = run_command("--seed 3", input: moves)
     expect ended.stdout.contains("You won with 63 points.\n")

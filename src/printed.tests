@@ -4,6 +4,7 @@ import random
 import ./computer { Skill }
 import ./game { Game, PlayerCount }
 import ./pool { Pips, Role }
+import ./samples { width_of }
 import ./session { Session }
 
 const names: List<Text> = ["Ann", "Bo", "Cy", "Dee"]
@@ -50,11 +51,6 @@ fn read_board(printed: Str) -> Board {
 
   expect_bars_if_they_fit(lines[1..8], board.flows)
   board
-}
-
-// These tests' names have no wide characters.
-fn width_of(picture: [Str]) -> Int {
-  picture.map(line => line.char_count()).max() else panic("there's a heading")
 }
 
 // The bars draw each flow, unless that would take more than 80 columns. Then they leave no gap.

@@ -1,4 +1,5 @@
-// Values that the tests of several modules share.
+// Values and helpers that the tests of several modules share.
+import unicode
 import ./pool { Pips, Placement, Pool }
 import ./spring { Channel, Spring, Vent, Widths }
 
@@ -26,3 +27,14 @@ pub fn busy_pool() -> Pool {
 
   pool
 }
+
+// Your moves against a gentle computer with seed 3, up to the last round. `s3c g4b` then wins.
+pub const moves_to_last_round = "g5f s5e s1e g5f g4a g6a s2c g4b s2c s6e"
+
+// The columns that a picture's widest line takes.
+pub fn width_of(picture: [Str]) -> Int {
+  picture.map(line => unicode.display_width(line)).max() else panic("there's a heading")
+}
+
+// The view measures with the same library, so this pins what it says of the game's own symbols.
+expect width_of([each("─", "┬", "│", "└", "≈", "~")]) == 1

@@ -1,3 +1,5 @@
+import ./samples { moves_to_last_round }
+
 // With this seed the dice are 4, 5, 6, 6 and 6, and the flows are 4, 4, 4, 6, 8 and 10.
 fn ann_and_bo() -> Session { Session(["Ann", "Bo"], 1) }
 
@@ -379,9 +381,14 @@ test "a forecast guesses gentle moves, whatever the game's skill" {
     """
 }
 
-test "the game's last round is forecast like any other" {
+fn last_round() -> Session {
   var session = Session(["You"], 3, computers: 1)
-  play_all(edit session, "g5f s5e s1e g5f g4a g6a s2c g4b s2c s6e")
+  play_all(edit session, moves_to_last_round)
+  session
+}
+
+test "the game's last round is forecast like any other" {
+  var session = last_round()
   expect session.respond("forecast s3c") == """
     1. You: stone 3 C
       C narrows to 7. Flows: B 7→8, C 7→5, F 7→8
@@ -483,8 +490,7 @@ test "there's no advice after the end of a round, not even that a die is missing
   die = each("", "1", "2", "3", "4", "5", "6")
   expect first_reply("weigh {die} after g5f, g4e, s6d, s6e") == "The round is over by then.\n"
 
-  var session = Session(["You"], 3, computers: 1)
-  play_all(edit session, "g5f s5e s1e g5f g4a g6a s2c g4b s2c s6e")
+  var session = last_round()
   expect session.respond("weigh {die} after s3c, g4b, s2b") == "The round is over by then.\n"
 }
 
@@ -528,18 +534,13 @@ fn boards_before(edit session: Session, moves: Str) -> List<Text> {
 }
 
 test "each undo goes back one more move, whoever's it was, until there are none" {
-  var session = ann_and_bo()
+  var session = ann_and_bo(), fresh = ann_and_bo()
   boards = boards_before(edit session, "g5f s4f g6e")
   expect session.respond("u") == "Taken back:\n  Bo: grain 6 E\n\n{boards[2]}"
   expect session.respond("u") == "Taken back:\n  Bo: stone 4 F\n\n{boards[1]}"
   expect session.respond("U") == "Taken back:\n  Ann: grain 5 F\n\n{boards[0]}"
   expect session.respond("undo") == no_move
-  expect session.respond("g4e") == first_move_reply("g4e")
-}
-
-fn first_move_reply(move: Str) -> Text {
-  var session = ann_and_bo()
-  session.respond(move)
+  expect session.respond("g4e") == fresh.respond("g4e")
 }
 
 test "an undo passes over whatever isn't a move" {

@@ -1,4 +1,4 @@
-import ./samples { busy_pool, grain, stone, three_pairs }
+import ./samples { busy_pool, grain, stone, three_pairs, width_of }
 import ./session { Session }
 
 const names: List<Text> = ["Ann", "Bo"]
@@ -26,10 +26,6 @@ test "the picture shows the pipes, the water and how each grain moves" {
     """
 }
 
-fn width_of(picture: Str) -> Int {
-  picture.lines().map(line => unicode.display_width(line)).max() else panic("there's a heading")
-}
-
 // The names at a full table. If the person has one of the computer's names, it uses its spare one.
 fn names_given_with(person: Str) -> List<Text> {
   var session = Session([person], 1, computers: 3)
@@ -48,7 +44,7 @@ test "the widest picture fits in 80 columns, with any of the names that the game
 
   picture = pool_picture(pool, [name])
   expect picture.contains("sealed") and picture.count("{name}:") == 6
-  expect width_of(picture) <= 80
+  expect width_of(picture.lines()) <= 80
 }
 
 // The picture with just one grain, which rests unless another is asked for.
@@ -59,14 +55,14 @@ fn picture_with(name: Str, placement: Placement = grain(6, 0)) -> Text {
 test "a name counts by the columns that it takes, and is never cut" {
   (letter, columns) = each(("x", 1), ("é", 1), ("e\u{301}", 1), ("砂", 2), ("👨‍👩‍👧", 2))
   fitting = "x" + letter.repeat(30 / columns)
-  expect picture_with(fitting).contains("≈") and width_of(picture_with(fitting)) == 80
+  expect picture_with(fitting).contains("≈") and width_of(picture_with(fitting).lines()) == 80
   for name in [fitting + "x", fitting.repeat(3)] {
     expect not picture_with(name).contains("≈") and picture_with(name).contains("  {name}:6\n")
   }
 }
 
 test "the heading alone can be too wide for the bars" {
-  expect width_of(picture_with("x".repeat(31), grain(4, 0))) == 80
+  expect width_of(picture_with("x".repeat(31), grain(4, 0)).lines()) == 80
   expect picture_with("x".repeat(31), grain(4, 0)).contains("≈")
   expect not picture_with("x".repeat(32), grain(4, 0)).contains("≈")
 }
