@@ -223,68 +223,85 @@ test "every board is true, and a preview and its move tell just how the next one
   }
 }
 
-// What a preview says that a move is worth, in the words of `weigh`, and the lead that it gains.
-fn previewed_worth(edit session: Session, move: Move) -> (Text, Int?) {
-  preview = session.respond("preview {move.text()}")
-  (fates, some(points)) = preview.trim_end().cut_text("\n  Points a turn: ") else return ("-", none)
+// What a preview says that a move would do for the current player.
+data Previewed {
+  idle_verb: Text?,  // What the grain that's placed does, if it doesn't dance.
+  own_gain: Int,
+  rival_gains: List<Int>,
+  lost: List<Text>,  // The labels of the player's grains that wash away, in the preview's order.
+}
 
-  var own = 0, rival_gains = List<Int>()
+// Returns none if the move is refused.
+fn read_preview(edit session: Session, move: Move) -> Previewed? {
+  player = names[session.game.current_seat()]
+  preview = session.respond("preview {move.text()}")
+  (fates, some(points)) = preview.trim_end().cut_text("\n  Points a turn: ") else return none
+
+  var seen = Previewed { idle_verb: none, own_gain: 0, rival_gains: [], lost: [] }
+  for verb in ["rests", "washes away"] {
+    if move.role == :grain and fates.ends_with(verb) { seen.idle_verb = "{verb}" }
+  }
+
   for entry in points.split_text(", ") {
     [name, was, now] =
       entry.replace("→", " ").words().map(word => "{word}") else panic("bad points")
     gain = number(now) - number(was)
-    if name == names[session.game.current_seat()] { own += gain } else { rival_gains.push(gain) }
+    if name == player { seen.own_gain += gain } else { seen.rival_gains.push(gain) }
   }
 
-  rivals = rival_gains.sum()
-  lead = own * (session.game.player_count - 1) - rivals
-  for verb in ["rests", "washes away"] {
-    if move.role == :grain and fates.ends_with(verb) { return ("{verb}", lead) }
+  for line in fates.lines() {
+    if line.ends_with("washes away") and line.strip_prefix("  {player}:") is some(rest) {
+      seen.lost.push("{player}:{rest[..1]}")
+    }
   }
 
+  seen
+}
+
+// What the move is worth, in the words of `weigh`.
+fn Previewed.worth(self) -> Text {
+  if @idle_verb is some(verb) { return verb }
+
+  rivals = @rival_gains.sum()
   var parts = List<Text>()
-  for (who, gain) in [("you", own), ("rivals", rivals)] {
+  for (who, gain) in [("you", @own_gain), ("rivals", rivals)] {
     if gain != 0 { parts.push("{who} {if gain > 0 { "+" } else { "" }}{gain}") }
   }
 
-  lost = rival_gains.filter(gain => gain < 0).sum()
-  if rivals == 0 and lost < 0 { parts.push("rivals +{-lost} {lost}") }
+  fall = @rival_gains.filter(gain => gain < 0).sum()
+  if rivals == 0 and fall < 0 { parts.push("rivals +{-fall} {fall}") }
+  if not @lost.is_empty() { parts.push("washes away {@lost.join(" ")}") }
 
-  washed = previewed_losses(edit session, move)
-  if not washed.is_empty() { parts.push("washes away {washed.join(" ")}") }
-
-  (if parts.is_empty() { "no change" } else { parts.join(", ") }, lead)
+  if parts.is_empty() { "no change" } else { parts.join(", ") }
 }
 
-// The labels of the current player's grains that a preview says would wash away, in its order.
-fn previewed_losses(edit session: Session, move: Move) -> List<Text> {
-  player = names[session.game.current_seat()]
-  preview = session.respond("preview {move.text()}")
-  lost = preview.lines().filter(line => line.ends_with("washes away"))
-  lost.filter_map(line => line.strip_prefix("  {player}:")).map(rest => "{player}:{rest[..1]}")
-}
-
-// The weight of those grains.
-fn previewed_loss(edit session: Session, move: Move) -> Int {
-  previewed_losses(edit session, move).sum(label => number(label.last_bytes(1)))
-}
-
-// Whether a preview says that any rival's points a turn would change.
-fn touches_a_rival(edit session: Session, move: Move) -> Bool {
-  player = names[session.game.current_seat()]
-  preview = session.respond("preview {move.text()}")
-  (_, some(points)) = preview.trim_end().cut_text("\n  Points a turn: ") else return false
-  points.split_text(", ").any(entry => {
-    words = entry.replace("→", " ").words().map(word => "{word}")
-    words[0] != player and words[1] != words[2]
-  })
-}
+fn Previewed.lead_gain(self) -> Int { @rival_gains.sum(gain => @own_gain - gain) }
+fn Previewed.lost_weight(self) -> Int { @lost.sum(label => number(label.last_bytes(1))) }
+fn Previewed.touches_a_rival(self) -> Bool { @rival_gains.any(gain => gain != 0) }
 
 // The cells of an advice table, below its headings.
 fn advice_rows(printed: Str) -> List<List<Text>> {
   printed.lines()[2..].map(line => {
     line.split_text("  ").filter(cell => not cell.is_blank()).map(cell => "{cell.trim()}")
   })
+}
+
+// `previews` has one die's previews in one role, by vent, and `cell` is its best use in `weigh`.
+fn expect_a_best_vent(cell: Str, previews: [Previewed?]) {
+  legal = previews.filter_map(preview => preview)
+  most = legal.map(preview => preview.lead_gain()).max() else {
+    expect cell == "-"
+    return
+  }
+
+  vent = letters.find(cell.cut(':').0) else panic("{cell} names no vent")
+  best = previews[vent] else panic("{cell} names a move that's refused")
+  expect cell == "{letters[vent]}: {best.worth()}" and best.lead_gain() == most
+
+  // Following the advice never costs a grain for nothing.
+  for other in legal {
+    if other.lead_gain() == most { expect best.lost_weight() <= other.lost_weight() }
+  }
 }
 
 fn expect_advice_to_match_previews(edit session: Session) {
@@ -295,34 +312,17 @@ fn expect_advice_to_match_previews(edit session: Session) {
     by_vent = advice_rows(session.respond("weigh {pips}"))
     expect by_vent.map(row => row[0]) == letters
     for (column, role) in [(1, Role.grain), (2, Role.stone)] {
-      var worths = List<(Text, Int?)>()
-      for vent in 0..6 {
-        worths.push(previewed_worth(edit session, Move { role, pips, vent }))
-      }
-
-      expect by_vent.map(row => row[column]) == worths.map(worth => worth.0)
-
-      // The advice is silent about the rivals only if the move leaves each one's points alone.
+      var previews = List<Previewed?>()
       for vent, row in by_vent {
-        expect row[column].contains("rivals")
-          == touches_a_rival(edit session, Move { role, pips, vent })
+        preview = read_preview(edit session, Move { role, pips, vent })
+        expect row[column] == (preview?.worth() else "-")
+
+        // The advice is silent about the rivals only if the move leaves each one's points alone.
+        expect row[column].contains("rivals") == (preview?.touches_a_rival() else false)
+        previews.push(preview)
       }
 
-      best = best_uses[at][column]
-      if worths.filter_map(worth => worth.1).max() is some(most) {
-        vent = letters.find(best.cut(':').0) else panic("{best} names no vent")
-        expect best == "{letters[vent]}: {worths[vent].0}" and worths[vent].1 == most
-
-        // Following the advice never costs a grain for nothing.
-        loss = previewed_loss(edit session, Move { role, pips, vent })
-        for other in 0..6 {
-          if worths[other].1 == most {
-            expect loss <= previewed_loss(edit session, Move { role, pips, vent: other })
-          }
-        }
-      } else {
-        expect best == "-"
-      }
+      expect_a_best_vent(best_uses[at][column], previews)
     }
   }
 }
@@ -575,12 +575,13 @@ test "undo takes back a move just when help says that it will" (seed: Int) {
   var session = Session(names[..people], seed, computers), rng = random.stream(seed, 1)
   help = session.respond("help")
   promise = help.lines().first_where(line => line.starts_with("undo ")) else panic("help has undo")
+  expect promise.ends_with(" in this round")
   loop {
     round = shown_round(edit session)
     _ = play_any(edit session, edit rng, stones_in_five: 2)
     if session.is_finished() { break }
 
-    is_promised = shown_round(edit session) == round or not promise.ends_with(" in this round")
+    is_promised = shown_round(edit session) == round
     var trial = copy session
     expect trial.respond("undo").starts_with("Taken back:\n") == is_promised
   }
