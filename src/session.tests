@@ -1,7 +1,6 @@
-import ./samples { moves_to_last_round }
-
-// With this seed the dice are 4, 5, 6, 6 and 6, and the flows are 4, 4, 4, 6, 8 and 10.
-fn ann_and_bo() -> Session { Session(["Ann", "Bo"], 1) }
+import ./session/games {
+  Move, ann_and_bo, first_reply, last_round, letters, move_of, names, play_all, two_vents_left,
+}
 
 test "a move is reported, and then the next player sees the board" {
   var session = ann_and_bo()
@@ -155,28 +154,25 @@ test "the computer takes its turns as soon as a person has moved" {
   expect session.game.turns_taken == 3
 }
 
-fn move_text(placement: Placement) -> Text {
-  "{placement.role.name} {placement.pips} {view.vent_letter(placement.vent)}"
-}
-
-fn play_and_tell(edit game: Game, placement: Placement, names: [Text]) -> Text {
-  player = names[game.current_seat()]
+fn play_and_tell(edit game: Game, placement: Placement, seated: [Text]) -> Text {
+  player = seated[game.current_seat()]
   _ = game.play(placement)
-  "{player} played {move_text(placement)}."
+  "{player} played {move_of(placement).text()}."
 }
 
 test "the computer plays its own seats at the skill that it was given, and each move is told" {
   (people, computers) = each((1, 1), (1, 3), (2, 1), (2, 2), (3, 1))
   skill = each(Skill.all)
-  names: List<Text> = ["Ann", "Bo", "Cy"]
+  computer_seats: List<Text> = ["Eddy", "Brook", "Rill"]
+  seated = names[..people] + computer_seats[..computers]
   var session = Session(names[..people], 3, computers, skill)
   var game = Game(people + computers, 3)
   while not game.is_over() {
     typed = computer.choose(game, :gentle)
-    reply = session.respond(move_text(typed))
-    var told: List<Text> = [play_and_tell(edit game, typed, session.names)]
+    reply = session.respond(move_of(typed).text())
+    var told: List<Text> = [play_and_tell(edit game, typed, seated)]
     while not game.is_over() and game.current_seat() >= people {
-      told.push(play_and_tell(edit game, computer.choose(game, skill), session.names))
+      told.push(play_and_tell(edit game, computer.choose(game, skill), seated))
     }
 
     expect reply.lines().filter(line => line.contains(" played ")).join("\n") == told.join("\n")
@@ -221,10 +217,6 @@ test "only the last move of a line lists the grains that don't change" {
     """
 }
 
-fn play_all(edit session: Session, moves: Str) {
-  for move in moves.words() { expect session.respond(move).contains(" played ") }
-}
-
 test "a line may end the round, but not go past it" {
   var session = ann_and_bo()
   preview = session.respond("preview g5f, g4e, s6d, s6e")
@@ -255,14 +247,6 @@ test "a line may end the round, but not go past it" {
     .ends_with("Score: Ann 20 (+5 a turn), Bo 8\nDice:  [1] [1] [1] [3] [3]\nBo to play.\n")
 }
 
-fn first_reply(line: Str) -> Text {
-  var session = ann_and_bo()
-  board = session.respond("look")
-  reply = session.respond(line)
-  expect session.respond("look") == board
-  reply
-}
-
 // A bad line gets one message. A move that can't be read comes before one that would be refused.
 test first_reply {
   "preview g5f, g5e"                    => "Move 2: There's no 5 among the dice.\n"
@@ -278,13 +262,6 @@ test first_reply {
   "weigh 1 after g5f, g5e"              => "Move 2: There's no 5 among the dice.\n"
   "weigh after g5f, g4e, s6d, s6e, g6f" => "Move 5: The round is over by then.\n"
   "grain 5 F, stone 4 F"                => "Name a vent from A to F, as in: grain 4 B\n"
-}
-
-// Only D and F are open, and Bo and then Ann have the dice 2, 3 and 3.
-fn two_vents_left() -> Session {
-  var session = ann_and_bo()
-  play_all(edit session, "s6a s4a s6b s5b s3c s3c s1c s1c s4c s3e s3e s3e s5e s6d s6f s3d s6f s4d")
-  session
 }
 
 test "a line can't seal the vent that its earlier moves leave as the last" {
@@ -379,12 +356,6 @@ test "a forecast guesses gentle moves, whatever the game's skill" {
     Score then: Ann 15, Eddy 12, Brook 14, Rill 10
 
     """
-}
-
-fn last_round() -> Session {
-  var session = Session(["You"], 3, computers: 1)
-  play_all(edit session, moves_to_last_round)
-  session
 }
 
 test "the game's last round is forecast like any other" {
