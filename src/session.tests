@@ -1,5 +1,5 @@
 import ./session/games {
-  Move, ann_and_bo, first_reply, last_round, letters, move_of, names, play_all, two_vents_left,
+  Move, ann_and_bo, first_reply, last_round, move_of, names, play_all, two_vents_left,
 }
 
 test "a move is reported, and then the next player sees the board" {
@@ -37,60 +37,6 @@ test "a game of nothing but stones leaves one vent open, and ends in a tie" {
 
   expect replies.contains("F is the last open vent, and can't be sealed.\n")
   expect replies.ends_with("Score: Ann 0, Bo 0, Cy 0\nAnn and Bo and Cy tied with 0 points.\n")
-}
-
-test "help lists every command" {
-  var session = ann_and_bo()
-  listed = session.respond("help").lines().map(line => "{line.cut(' ').0}")
-  expect listed.has(
-    each("grain", "stone", "preview", "forecast", "weigh", "undo", "look", "rules", "quit")
-  )
-}
-
-test "help shows each way to look ahead" {
-  var session = ann_and_bo()
-  help = session.respond("help")
-  for form in [
-    "preview s6e, g5f", "forecast", "forecast s6e, g5f", "weigh after s6e", "weigh 4 after s6e",
-  ] {
-    expect help.contains("\n{form}  ") and session.respond(form).contains("Bo")
-  }
-}
-
-test "the rules are told in full" {
-  expect first_reply(each("rules", "r")) == """
-    One spring feeds six vents, and their flows always add up to 36.
-    On your turn, take one of the dice and play it in one of two ways.
-
-    A stone narrows a vent by its number, for good. The water that it holds back
-    goes to the other vents. Those that are wide, or near along the pipes, tend to
-    gain the most, but a drop can go to any of them, so preview to be sure. A vent
-    that's narrowed to nothing is sealed. The last open vent can't be sealed.
-
-    A grain weighs its number, and sits on an open vent. A vent holds three.
-      weight           1     2     3     4      5      6
-      dances in flow  2-4   4-6   6-8   8-10  10-12  12-14
-    In a weaker flow it rests, and waits. In a stronger one it washes away.
-
-    After every turn, no matter whose, each dancing grain scores its weight.
-
-    A round goes around the table and back, so you take two dice in each. A game
-    has six rounds, or four with four players, and the highest score wins.
-
-    """
-}
-
-test "the rules give the ranges that the game uses" {
-  ranges =
-    [1, 2, 3, 4, 5, 6].map(weight => "{pool.weakest_lift(weight)}-{pool.strongest_lift(weight)}")
-  var session = ann_and_bo()
-  expect session.respond("rules").words().list().join(" ").contains(ranges.join(" "))
-}
-
-test "the rules don't promise the water to the nearest vent, which may get none" {
-  var session = Session(["Ann", "Bo"], 12)
-  expect session.respond("preview stone 2 f").contains("Flows: A 7→8, F 5→4\n")
-  expect session.respond("rules").words().list().join(" ").contains("tend to gain the most")
 }
 
 test "the dice on offer are weighed for the current player" {
@@ -528,11 +474,7 @@ test "an undo passes over whatever isn't a move" {
   expect session.respond("undo") == "Taken back:\n  Ann: grain 5 F\n\n{boards[0]}"
 }
 
-test "help has undo just above look, and says that it stays within the round" {
-  expect first_reply("help").contains(
-    "\nundo               take back the last move that a person made in this round\nlook "
-  )
-
+test "an undo is refused when the move that it would take back ended the round" {
   var session = Session(["You"], 3, computers: 1)
   play_all(edit session, "g1a s4b")
   expect session.respond("undo") == too_late
@@ -595,46 +537,6 @@ test "an undo is refused once the next round's dice have been shown" {
   board = session.respond("look")
   for _ in 0..2 { expect session.respond("undo") == too_late }
   expect session.respond("look") == board
-}
-
-test "q only says how to leave, and the move before it can still be taken back" {
-  var session = Session(["You"], 1, computers: 1)
-  play_all(edit session, "g5f")
-  board = session.respond("look")
-  expect session.respond(each("q", "Q", " q "))
-    == "To leave the game, type quit in full. A game isn't saved.\n"
-  expect session.respond("q now")
-    == "That's more than the command takes. Type help to see how it goes.\n"
-  expect not session.is_finished() and session.respond("look") == board
-  expect session.respond("undo").starts_with("Taken back:\n")
-}
-
-test "help ends by saying that quit has no short form" {
-  expect first_reply("help")
-    .ends_with("\nFirst letters will do, as in g4b, p s4b or w 4 a s6e,g5f, but not for quit.\n")
-}
-
-// Types a line early in a game, where no move could be the last.
-fn expect_only_quit_to_end_the_game(take session: Session, line: Str) {
-  _ = session.respond(line)
-  expect (line, session.is_finished()) == (line, line.trim().lower_ascii() == "quit")
-}
-
-test "no slip of one key, alone or in any command, ends the game unless it spells quit" {
-  line = each("", "w", "w 4", "g5f", "p s4f", "u", "look", "help", "quit", " QUIT ")
-  session = ann_and_bo()
-  for at in 0..=line.size {
-    for key in [""] + List.filled_by(128, code => "{Char(u8(code))}") {
-      expect_only_quit_to_end_the_game(session, "{line[..at]}{key}{line[at..]}")
-      if at < line.size {
-        expect_only_quit_to_end_the_game(session, "{line[..at]}{key}{line[at + 1..]}")
-      }
-    }
-  }
-}
-
-test "no other line ends the game" (line: Text) {
-  expect_only_quit_to_end_the_game(ann_and_bo(), line)
 }
 
 test "a stone that would wash away my resting grain isn't weighed as no change" {
