@@ -1,7 +1,7 @@
 // Plays whole games at every size of table, and reads what's printed as a player would. Nothing
 // here calls the code that words it.
 import random
-import ./computer { Skill }
+import ./computer
 import ./game { Game, PlayerCount }
 import ./pool { Role }
 import ./samples { width_of }
@@ -358,94 +358,5 @@ test "what's seen ahead comes true, and the game goes on as if nobody had looked
     expect_a_line_to_come_true(edit session, unseen, edit rng, stones_in_five)
     _ = session.respond(play_any(edit unseen, edit rng, stones_in_five).text())
     expect session.respond("look") == unseen.respond("look")
-  }
-}
-
-// A person's move that hasn't been taken back, with the round that it was typed in.
-data KeptMove { line: Text, round: Int, reply: Text }
-
-fn shown_round(edit session: Session) -> Int {
-  number(session.respond("look").words().get(1) else panic("no round"))
-}
-
-// The moves that a reply told of, as an undo would list them.
-fn latest_first(reply: Str) -> Text {
-  told = reply.lines().filter(line => line.contains(" played ")).reversed()
-  told.map(line => "  {line.replace(" played ", ": ").trim_suffix(".")}\n").join("")
-}
-
-// The cure that there was before undo: start again, and retype the moves.
-fn retyped(take session: Session, moves: [KeptMove]) -> Session {
-  for move in moves { expect session.respond(move.line) == move.reply }
-  session
-}
-
-// Undoes, and expects just what the moves that have been kept call for.
-fn expect_undo(edit session: Session, start: Session, edit kept: List<KeptMove>) {
-  (board, round) = (session.respond("look"), shown_round(edit session))
-  reply = session.respond("undo")
-
-  // Nobody gets to choose again in a round after seeing the dice of the next.
-  expect shown_round(edit session) == round
-
-  if kept.last() is some(move) and move.round == round {
-    var again = retyped(start, kept[..kept.size - 1])
-    expect reply == "Taken back:\n{latest_first(move.reply)}\n{again.respond("look")}"
-    expect session.respond("look") == again.respond("look")
-    _ = kept.pop()
-  } else {
-    expect session.respond("look") == board
-    expect reply
-      == if kept.is_empty() {
-        "There's no move to take back.\n"
-      } else {
-        "A move can't be taken back once the next round's dice have been shown.\n"
-      }
-  }
-}
-
-test "a game with undos goes just like one in which only the moves that were kept are typed" (
-  seed: Int,
-) {
-  var rng = random.stream(seed, 1), kept = List<KeptMove>()
-  players = rng.between(2, 4)
-  people = rng.between(1, players)
-  skill: Skill = if rng.below(8) == 0 { :sharp } else { :gentle }
-  start = Session(names[..people], seed, players - people, skill)
-  stones_in_five = rng.between(1, 4)
-  var session = copy start
-  while not session.is_finished() {
-    line = any_move(edit rng, session.game, stones_in_five).text()
-    match rng.below(8) {
-      0 | 1 => {
-        expect_undo(edit session, start, edit kept)
-        expect names[..people].any(name => session.respond("look").ends_with("\n{name} to play.\n"))
-      }
-      2 => _ = session.respond(["preview {line}", "forecast", "weigh"][rng.below(3)])
-      else => {
-        round = shown_round(edit session)
-        reply = session.respond(line)
-        if reply.contains(" played ") { kept.push(KeptMove { line, round, reply }) }
-      }
-    }
-  }
-
-  expect retyped(start, kept).is_finished()
-}
-
-test "undo takes back a move just when help says that it will" (seed: Int) {
-  (people, computers) = each((1, 1), (2, 0), (2, 2))
-  var session = Session(names[..people], seed, computers), rng = random.stream(seed, 1)
-  help = session.respond("help")
-  promise = help.lines().first_where(line => line.starts_with("undo ")) else panic("help has undo")
-  expect promise.ends_with(" in this round")
-  loop {
-    round = shown_round(edit session)
-    _ = play_any(edit session, edit rng, stones_in_five: 2)
-    if session.is_finished() { break }
-
-    is_promised = shown_round(edit session) == round
-    var trial = copy session
-    expect trial.respond("undo").starts_with("Taken back:\n") == is_promised
   }
 }

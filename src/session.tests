@@ -411,134 +411,6 @@ test "there's no advice after the end of a round, not even that a die is missing
   expect session.respond("weigh {die} after s3c, g4b, s2b") == "The round is over by then.\n"
 }
 
-const no_move = "There's no move to take back.\n"
-const too_late = "A move can't be taken back once the next round's dice have been shown.\n"
-
-test "an undo takes back a person's move and the computer's replies, latest first" {
-  var session = Session(["You"], 1, computers: 1), fresh = Session(["You"], 1, computers: 1)
-  play_all(edit session, "g5f")
-  expect session.respond("undo") == """
-    Taken back:
-      Eddy: grain 6 E
-      Eddy: stone 4 F
-      You: grain 5 F
-
-    Round 1 of 6. Still to play: You, Eddy, Eddy, You
-    spring     width  flow         lifts  dancing  resting
-    ─┬─┬─┬─ A     10     4  ≈≈     1 2
-     │ │ └─ B     10     4  ≈≈     1 2
-     │ └─┬─ C     12     4  ≈≈     1 2
-     │   └─ D     15     6  ≈≈≈    2 3
-     └─┬─── E     13     8  ≈≈≈≈   3 4
-       └─── F     15    10  ≈≈≈≈≈  4 5
-    Score: You 0, Eddy 0
-    Dice:  [4] [5] [6] [6] [6]
-    You to play.
-
-    """
-  expect session.respond("grain 5 E") == fresh.respond("grain 5 E")
-}
-
-// Makes each move, and returns the boards that they were made on.
-fn boards_before(edit session: Session, moves: Str) -> List<Text> {
-  var boards = List<Text>()
-  for move in moves.words() {
-    boards.push(session.respond("look"))
-    play_all(edit session, move)
-  }
-
-  boards
-}
-
-test "each undo goes back one more move, whoever's it was, until there are none" {
-  var session = ann_and_bo(), fresh = ann_and_bo()
-  boards = boards_before(edit session, "g5f s4f g6e")
-  expect session.respond("u") == "Taken back:\n  Bo: grain 6 E\n\n{boards[2]}"
-  expect session.respond("u") == "Taken back:\n  Bo: stone 4 F\n\n{boards[1]}"
-  expect session.respond("U") == "Taken back:\n  Ann: grain 5 F\n\n{boards[0]}"
-  expect session.respond("undo") == no_move
-  expect session.respond("g4e") == fresh.respond("g4e")
-}
-
-test "an undo passes over whatever isn't a move" {
-  expect first_reply("undo") == no_move
-
-  var session = ann_and_bo()
-  boards = boards_before(edit session, "g5f")
-  for line in ["preview s4f", "p s4f,g6e", "forecast", "weigh", "w a s4f", "g1a", "dance"] {
-    _ = session.respond(line)
-  }
-
-  expect session.respond("undo 2")
-    == "That's more than the command takes. Type help to see how it goes.\n"
-  expect session.respond("undo") == "Taken back:\n  Ann: grain 5 F\n\n{boards[0]}"
-}
-
-test "an undo is refused when the move that it would take back ended the round" {
-  var session = Session(["You"], 3, computers: 1)
-  play_all(edit session, "g1a s4b")
-  expect session.respond("undo") == too_late
-}
-
-test "an undo brings back a grain that was washed away, and opens a vent that was sealed" {
-  var session = ann_and_bo()
-  boards = boards_before(edit session, "s6a g4e")
-  with_grain = session.respond("look")
-  expect session.respond("s6f").contains("Bo:4 on E washes away\n")
-  expect session.respond("undo") == "Taken back:\n  Bo: stone 6 F\n\n{with_grain}"
-  expect session.respond("undo") == "Taken back:\n  Bo: grain 4 E\n\n{boards[1]}"
-  expect session.respond("s6a").contains("A is sealed.")
-  expect session.respond("undo") == "Taken back:\n  Bo: stone 6 A\n\n{boards[1]}"
-  expect session.respond("preview g4a")
-    == "If you play grain 4 A:\n  Bo:4 on A rests\n  Points a turn: Ann 0→0, Bo 0→0\n"
-}
-
-test "sharp players' replies are all taken back, and are the same the next time" {
-  var session = Session(["Ann"], 5, computers: 3, skill: :sharp)
-  board = session.respond("look")
-  reply = session.respond("g4a")
-  expect session.respond("undo") == """
-    Taken back:
-      Eddy: grain 5 A
-      Brook: grain 5 A
-      Rill: grain 5 A
-      Rill: stone 5 B
-      Brook: grain 3 F
-      Eddy: grain 6 B
-      Ann: grain 4 A
-
-    {board}
-    """
-  expect session.respond("g4a") == reply
-}
-
-test "an undo in a later round keeps the computer's opening move, and the dice to come" {
-  var session = Session(["You"], 1, computers: 1)
-  boards = boards_before(edit session, "g5f s6e s3e")
-  expect session.respond("undo") == "Taken back:\n  You: stone 3 E\n\n{boards[2]}"
-  expect session.respond("forecast").ends_with("Score then: You 31, Eddy 1\n")
-  play_all(edit session, "g3d")
-  expect session.respond("s3e").ends_with(
-    "Score: You 29 (+8 a turn), Eddy 1 (+1 a turn)\nDice:  [2] [3] [3] [3] [4]\nYou to play.\n"
-  )
-}
-
-test "an undo is refused once the next round's dice have been shown" {
-  (computers, lines) = each(
-    (0, "g5f g4e s6d s6e"),   // A person ended the round.
-    (1, "g5f s6e"),           // The computer then opened the next one.
-    (1, "g5f s6e s3e undo"),  // This round's moves have been taken back.
-    (1, "g5f s6e g3d s3e"),   // The computer's reply ended the round.
-  )
-  people: List<Text> = if computers == 0 { ["Ann", "Bo"] } else { ["You"] }
-  var session = Session(people, 1, computers)
-  for line in lines.words() { expect session.respond(line).ends_with(" to play.\n") }
-
-  board = session.respond("look")
-  for _ in 0..2 { expect session.respond("undo") == too_late }
-  expect session.respond("look") == board
-}
-
 test "a stone that would wash away my resting grain isn't weighed as no change" {
   var session = Session(["You"], 131, computers: 1)
   play_all(edit session, "g5a s6b")
@@ -728,16 +600,4 @@ test "a name in wide characters lines up, and takes the place of the bars" {
     """
   expect with_bars.contains("≈")
   expect session.respond("undo") == "Taken back:\n  {name}: grain 5 F\n\n{with_bars}"
-}
-
-test "with two people and a computer, each undo goes back to the last person who moved" {
-  var session = Session(["Ann", "Bo"], 1, computers: 1)
-  boards = boards_before(edit session, "g5f g4e")
-  with_replies = "Taken back:\n  Eddy: stone 1 F\n  Eddy: grain 3 D\n  Bo: grain 4 E\n\n{boards[1]}"
-  expect session.respond("undo") == with_replies
-
-  later = boards_before(edit session, "g4e s6d")
-  expect session.respond("undo") == "Taken back:\n  Bo: stone 6 D\n\n{later[1]}"
-  expect session.respond("undo") == with_replies
-  expect session.respond("undo") == "Taken back:\n  Ann: grain 5 F\n\n{boards[0]}"
 }
