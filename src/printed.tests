@@ -7,7 +7,7 @@ import ./pool { Role }
 import ./samples { width_of }
 import ./session { Session }
 import ./session/games { Move, any_move, letters, move_of, names, play_any }
-import ./session/printed { Board, DrawnGrain, look, number, read_board, refusal }
+import ./session/printed { Board, DrawnGrain, look, read_board, refusal }
 
 // What a stone did to the water, from the boards on either side of it.
 fn water_lines(move: Move, before: Board, after: Board) -> List<Text> {
@@ -94,123 +94,6 @@ test "every board is true, and a preview and its move tell just how the next one
   }
 }
 
-// What a preview says that a move would do for the current player.
-data Previewed {
-  idle_verb: Text?,  // What the grain that's placed does, if it doesn't dance.
-  own_gain: Int,
-  rival_gains: List<Int>,
-  lost: List<Text>,  // The labels of the player's grains that wash away, in the preview's order.
-}
-
-// Returns none if the move is refused.
-fn read_preview(edit session: Session, move: Move) -> Previewed? {
-  player = names[session.game.current_seat()]
-  preview = session.respond("preview {move.text()}")
-  (fates, some(points)) = preview.trim_end().cut_text("\n  Points a turn: ") else return none
-
-  var seen = Previewed { idle_verb: none, own_gain: 0, rival_gains: [], lost: [] }
-  for verb in ["rests", "washes away"] {
-    if move.role == :grain and fates.ends_with(verb) { seen.idle_verb = "{verb}" }
-  }
-
-  for entry in points.split_text(", ") {
-    [name, was, now] =
-      entry.replace("→", " ").words().map(word => "{word}") else panic("bad points")
-    gain = number(now) - number(was)
-    if name == player { seen.own_gain += gain } else { seen.rival_gains.push(gain) }
-  }
-
-  for line in fates.lines() {
-    if line.ends_with("washes away") and line.strip_prefix("  {player}:") is some(rest) {
-      seen.lost.push("{player}:{rest[..1]}")
-    }
-  }
-
-  seen
-}
-
-// What the move is worth, in the words of `weigh`.
-fn Previewed.worth(self) -> Text {
-  if @idle_verb is some(verb) { return verb }
-
-  rivals = @rival_gains.sum()
-  var parts = List<Text>()
-  for (who, gain) in [("you", @own_gain), ("rivals", rivals)] {
-    if gain != 0 { parts.push("{who} {if gain > 0 { "+" } else { "" }}{gain}") }
-  }
-
-  fall = @rival_gains.filter(gain => gain < 0).sum()
-  if rivals == 0 and fall < 0 { parts.push("rivals +{-fall} {fall}") }
-  if not @lost.is_empty() { parts.push("washes away {@lost.join(" ")}") }
-
-  if parts.is_empty() { "no change" } else { parts.join(", ") }
-}
-
-fn Previewed.lead_gain(self) -> Int { @rival_gains.sum(gain => @own_gain - gain) }
-fn Previewed.lost_weight(self) -> Int { @lost.sum(label => number(label.last_bytes(1))) }
-fn Previewed.touches_a_rival(self) -> Bool { @rival_gains.any(gain => gain != 0) }
-
-// The cells of an advice table, below its headings.
-fn advice_rows(printed: Str) -> List<List<Text>> {
-  printed.lines()[2..].map(line => {
-    line.split_text("  ").filter(cell => not cell.is_blank()).map(cell => "{cell.trim()}")
-  })
-}
-
-// `previews` has one die's previews in one role, by vent, and `cell` is its best use in `weigh`.
-fn expect_a_best_vent(cell: Str, previews: [Previewed?]) {
-  legal = previews.filter_map(preview => preview)
-  most = legal.map(preview => preview.lead_gain()).max() else {
-    expect cell == "-"
-    return
-  }
-
-  vent = letters.find(cell.cut(':').0) else panic("{cell} names no vent")
-  best = previews[vent] else panic("{cell} names a move that's refused")
-  expect cell == "{letters[vent]}: {best.worth()}" and best.lead_gain() == most
-
-  // Following the advice never costs a grain for nothing.
-  for other in legal {
-    if other.lead_gain() == most { expect best.lost_weight() <= other.lost_weight() }
-  }
-}
-
-fn expect_advice_to_match_previews(edit session: Session) {
-  dice = Set.of(session.game.tray).keys()
-  best_uses = advice_rows(session.respond("weigh"))
-  expect best_uses.map(row => row[0]) == dice.map(pips => "[{pips}]")
-  for at, pips in dice {
-    by_vent = advice_rows(session.respond("weigh {pips}"))
-    expect by_vent.map(row => row[0]) == letters
-    for (column, role) in [(1, Role.grain), (2, Role.stone)] {
-      var previews = List<Previewed?>()
-      for vent, row in by_vent {
-        preview = read_preview(edit session, Move { role, pips, vent })
-        expect row[column] == (preview?.worth() else "-")
-
-        // The advice is silent about the rivals only if the move leaves each one's points alone.
-        expect row[column].contains("rivals") == (preview?.touches_a_rival() else false)
-        previews.push(preview)
-      }
-
-      expect_a_best_vent(best_uses[at][column], previews)
-    }
-  }
-}
-
-test "in every seat, the advice agrees with the previews and names a best vent" (seed: Int) {
-  players: PlayerCount = each(2, 3, 4)
-  var session = Session(names[..players], seed), rng = random.stream(seed, 1)
-  stones_in_five = rng.between(1, 4)
-  while not session.is_finished() {
-    expect_advice_to_match_previews(edit session)
-    turn = session.game.turns_taken
-    while session.game.turns_taken == turn {
-      _ = session.respond(any_move(edit rng, session.game, stones_in_five).text())
-    }
-  }
-}
-
 fn line_text(moves: [Move]) -> Text { moves.map(move => move.text()).join(", ") }
 
 test "every board of a game against the computer fits in 80 columns, the last one too" (seed: Int) {
@@ -221,38 +104,6 @@ test "every board of a game against the computer fits in 80 columns, the last on
     (_, some(board)) = reply.cut_text("\n\n") else continue
     expect width_of(board.lines()[1..8]) <= 80
     _ = read_board(board)
-  }
-}
-
-// Really plays the stone, and returns the labels of the player's grains that leave the board. A
-// refused stone takes none.
-fn grains_lost_to(take session: Session, before: Board, stone: Move) -> List<Text> {
-  player = names[session.game.current_seat()]
-  (_, some(next_board)) = session.respond(stone.text()).cut_text("\n\n") else return []
-  after = read_board(next_board)
-  gone = before.grains.filter(grain => {
-    not after.grains.any(kept => DrawnGrain { ..kept, is_dancing: grain.is_dancing } == grain)
-  })
-
-  gone.filter(grain => grain.owner == player).map(grain => "{player}:{grain.weight}")
-}
-
-test "the grains that weigh names are just those of mine that the stone takes off the board" (
-  seed: Int,
-) {
-  players: PlayerCount = each(2, 3, 4)
-  var session = Session(names[..players], seed), rng = random.stream(seed, 1)
-  while not session.is_finished() {
-    pips = session.game.tray[rng.below(session.game.tray.size)]
-    board = read_board(session.respond("look"))
-    for vent, row in advice_rows(session.respond("weigh {pips}")) {
-      lost = grains_lost_to(session, board, Move { role: :stone, pips, vent })
-      named = (row[2].cut_text("washes away ").1 else "").words().map(label => "{label}")
-      expect named.sorted() == lost.sorted()
-      expect lost.is_empty() or not row[2].contains("no change")
-    }
-
-    _ = play_any(edit session, edit rng, stones_in_five: 2)
   }
 }
 

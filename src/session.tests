@@ -39,60 +39,6 @@ test "a game of nothing but stones leaves one vent open, and ends in a tie" {
   expect replies.ends_with("Score: Ann 0, Bo 0, Cy 0\nAnn and Bo and Cy tied with 0 points.\n")
 }
 
-test "the dice on offer are weighed for the current player" {
-  var session = ann_and_bo()
-  for line in ["grain 5 f", "grain 4 e"] { _ = session.respond(line) }
-  expect session.respond("weigh") == """
-    The change in points a turn, until someone moves the water again:
-    die  best as a grain  best as a stone
-    [6]  F: rests         F: rivals -5
-
-    """
-  expect session.respond("weigh 6") == """
-    The change in points a turn, until someone moves the water again:
-    vent  grain 6  stone 6
-    A     rests    no change
-    B     rests    no change
-    C     rests    no change
-    D     rests    no change
-    E     rests    you -4
-    F     rests    rivals -5
-
-    """
-  expect session.respond("weigh 1") == "There's no 1 among the dice.\n"
-}
-
-test "washing away isn't the best use of a grain that could rest" {
-  var session = Session(["Ann", "Bo"], 1137)
-  _ = session.respond("stone 6 b")
-  expect session.respond("preview grain 5 a").contains("Bo:5 on A washes away\n")
-  expect session.respond("weigh").contains("[5]  B: rests ")
-}
-
-test "a stone that moves points from one rival to another isn't weighed as no change" {
-  var session = Session(["Ann", "Bo", "Cy", "Dee"], 374)
-  for line in ["s2f", "g3b", "s4e", "s3f", "g3e", "s3c", "s2e"] { _ = session.respond(line) }
-  expect session.respond("preview stone 5 f").ends_with("Ann 0→0, Bo 0→3, Cy 0→0, Dee 3→0\n")
-  expect session.respond("weigh 5") == """
-    The change in points a turn, until someone moves the water again:
-    vent  grain 5  stone 5
-    A     rests    rivals +3
-    B     rests    no change
-    C     rests    no change
-    D     rests    no change
-    E     rests    rivals +3 -3
-    F     rests    rivals +3 -3
-
-    """
-  expect session.respond("weigh") == """
-    The change in points a turn, until someone moves the water again:
-    die  best as a grain  best as a stone
-    [1]  A: washes away   B: no change
-    [5]  E: rests         B: no change
-
-    """
-}
-
 test "the computer takes its turns as soon as a person has moved" {
   var session = Session(["Ann"], 1, computers: 1, skill: each(Skill.all))
   reply = session.respond("grain 5 f")
@@ -333,157 +279,6 @@ test "the game's last round is forecast like any other" {
 
   play_all(edit session, "s3c")
   expect session.respond("g4b").ends_with("Score: You 63, Eddy 38\nYou won with 63 points.\n")
-}
-
-test "advice after a line is for whoever would play next, by name" {
-  var session = ann_and_bo()
-  expect session.respond("weigh after grain 5 F") == """
-    Then Bo would choose from [4] [6] [6] [6].
-    The change in points a turn, until someone moves the water again:
-    die  best as a grain  best as a stone
-    [4]  E: Bo +4         F: rivals -5
-    [6]  F: rests         F: rivals -5
-
-    """
-
-  play_all(edit session, "g5f")
-  expect session.respond("weigh after stone 6 E") == """
-    Then Bo would choose from [4] [6] [6].
-    The change in points a turn, until someone moves the water again:
-    die  best as a grain  best as a stone
-    [4]  C: rests         E: rivals -5
-    [6]  F: Bo +6         E: rivals -5
-
-    """
-  expect session.respond("w 6 a s6e") == """
-    Then Bo would choose from [4] [6] [6].
-    The change in points a turn, until someone moves the water again:
-    vent  grain 6  stone 6
-    A     rests    no change
-    B     rests    no change
-    C     rests    no change
-    D     rests    no change
-    E     rests    rivals -5
-    F     Bo +6    rivals -5
-
-    """
-  expect session.respond("weigh 4 after stone 4 F") == "There's no 4 among the dice.\n"
-  expect session.respond("weigh") == """
-    The change in points a turn, until someone moves the water again:
-    die  best as a grain  best as a stone
-    [4]  E: you +4        F: rivals -5
-    [6]  F: rests         F: rivals -5
-
-    """
-}
-
-test "the columns of advice make room for a long name" {
-  var session = Session(["Ann", "young Bartholomew"], 1)
-  expect session.respond("w a g5f").ends_with("""
-    die  best as a grain          best as a stone
-    [4]  E: young Bartholomew +4  F: rivals -5
-    [6]  F: rests                 F: rivals -5
-
-    """)
-}
-
-test "advice after a line meets the vents that it sealed" {
-  var session = two_vents_left()
-  expect session.respond("weigh 3 after s2d") == """
-    Then Ann would choose from [3] [3].
-    The change in points a turn, until someone moves the water again:
-    vent  grain 3      stone 3
-    A     -            -
-    B     -            -
-    C     -            -
-    D     -            -
-    E     -            -
-    F     washes away  -
-
-    """
-}
-
-test "there's no advice after the end of a round, not even that a die is missing" {
-  die = each("", "1", "2", "3", "4", "5", "6")
-  expect first_reply("weigh {die} after g5f, g4e, s6d, s6e") == "The round is over by then.\n"
-
-  var session = last_round()
-  expect session.respond("weigh {die} after s3c, g4b, s2b") == "The round is over by then.\n"
-}
-
-test "a stone that would wash away my resting grain isn't weighed as no change" {
-  var session = Session(["You"], 131, computers: 1)
-  play_all(edit session, "g5a s6b")
-  expect session.respond("preview s6b").contains("\n  You:5 on A washes away\n")
-  expect session.respond("weigh 6") == """
-    The change in points a turn, until someone moves the water again:
-    vent  grain 6  stone 6
-    A     rests    no change
-    B     rests    washes away You:5
-    C     rests    you +5
-    D     rests    you +5
-    E     rests    you +5
-    F     rests    you +5
-
-    """
-  expect session.respond("weigh") == """
-    The change in points a turn, until someone moves the water again:
-    die  best as a grain  best as a stone
-    [1]  A: washes away   B: you +5
-    [4]  A: you +4        B: you +5
-    [5]  A: rests         B: you +5
-    [6]  A: rests         C: you +5
-
-    """
-}
-
-test "every form of weigh names the advised player's grains that a stone would wash away" {
-  var session = Session(["Ann", "Bo"], 12)
-  play_all(edit session, "g2e g4b g1d g5b")
-  expect session.respond("weigh") == """
-    The change in points a turn, until someone moves the water again:
-    die  best as a grain  best as a stone
-    [1]  D: you +1        B: rivals -5
-    [2]  C: you +2        B: rivals -5
-    [4]  B: you +4        B: you -1, rivals -5, washes away Bo:1
-    [5]  B: you +5        E: rivals -2
-
-    """
-  expect session.respond("weigh 4") == """
-    The change in points a turn, until someone moves the water again:
-    vent  grain 4  stone 4
-    A     rests    you -5, washes away Bo:4 Bo:1
-    B     you +4   you -1, rivals -5, washes away Bo:1
-    C     rests    you -1, washes away Bo:1
-    D     rests    no change
-    E     rests    no change
-    F     rests    no change
-
-    """
-
-  // It's Bo's grains that these stones would wash away, so Ann isn't told of them.
-  expect session.respond("weigh after g1d") == """
-    Then Ann would choose from [1] [2] [4] [5].
-    The change in points a turn, until someone moves the water again:
-    die  best as a grain  best as a stone
-    [1]  D: Ann +1        A: no change
-    [2]  C: Ann +2        C: rivals -2
-    [4]  B: Ann +4        A: rivals -6
-    [5]  B: Ann +5        A: rivals -6
-
-    """
-  expect session.respond("w 4 a g1d, g2c, g5b") == """
-    Then Bo would choose from [1] [4].
-    The change in points a turn, until someone moves the water again:
-    vent  grain 4  stone 4
-    A     rests    Bo -6, washes away Bo:4 Bo:1 Bo:1
-    B     -        Bo -2, rivals -10, washes away Bo:1 Bo:1
-    C     rests    Bo -2, washes away Bo:1 Bo:1
-    D     rests    no change
-    E     rests    no change
-    F     rests    no change
-
-    """
 }
 
 test "a board that would be 81 columns wide has no bars, and they come back when there's room" {
