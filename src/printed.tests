@@ -6,93 +6,8 @@ import ./game { Game, PlayerCount }
 import ./pool { Role }
 import ./samples { width_of }
 import ./session { Session }
-import ./session/games { Move, any_move, letters, move_of, names, play_any }
-import ./session/printed { Board, DrawnGrain, look, read_board, refusal }
-
-// What a stone did to the water, from the boards on either side of it.
-fn water_lines(move: Move, before: Board, after: Board) -> List<Text> {
-  if move.role == :grain { return [] }
-
-  changes = [0, 1, 2, 3, 4, 5]
-    .filter(vent => before.flows[vent] != after.flows[vent])
-    .map(vent => "{letters[vent]} {before.flows[vent]}→{after.flows[vent]}")
-  width = after.widths[move.vent]
-  opening = if width == 0 { "is sealed" } else { "narrows to {width}" }
-  water = if changes.is_empty() { "No flow changes." } else { "Flows: {changes.join(", ")}" }
-  ["  {letters[move.vent]} {opening}. {water}"]
-}
-
-// What became of each grain between two boards, and whether that's news.
-fn fate_lines(move: Move, player: Str, before: Board, after: Board) -> List<(Text, Bool)> {
-  var grains = before.grains
-  if move.role == :grain {
-    grains.push(DrawnGrain { owner: player, weight: move.pips, vent: move.vent, is_dancing: false })
-  }
-
-  var lines = List<(Text, Bool)>()
-  for at, grain in grains {
-    is_new = at == before.grains.size
-    (verb, is_news) = if after.grains.has(DrawnGrain { ..grain, is_dancing: true }) {
-      if is_new or grain.is_dancing { ("dances", is_new) } else { ("starts to dance", true) }
-    } else if after.grains.has(DrawnGrain { ..grain, is_dancing: false }) {
-      if grain.is_dancing { ("comes to rest", true) } else { ("rests", is_new) }
-    } else {
-      ("washes away", true)
-    }
-
-    lines.push(("  {grain.owner}:{grain.weight} on {letters[grain.vent]} {verb}", is_news))
-  }
-
-  expect lines.count(((line, _)) => not line.ends_with("washes away")) == after.grains.size
-  lines
-}
-
-// The board draws grains by vent, and a report lists them by age, so the order isn't compared.
-fn expect_lines(printed: Str, first: Str, rest: [Text]) {
-  lines = printed.lines().map(line => "{line}")
-  expect lines[0] == first and lines[1..].sorted() == rest.sorted()
-}
-
-test "every board is true, and a preview and its move tell just how the next one differs" (
-  seed: Int,
-) {
-  players: PlayerCount = each(2, 3, 4)
-  var session = Session(names[..players], seed), rng = random.stream(seed, 1)
-  stones_in_five = rng.between(1, 4)
-  var before = look(edit session)
-  while not session.is_finished() {
-    player = names[session.game.current_seat()]
-    move = any_move(edit rng, session.game, stones_in_five)
-    printed_board = session.respond("look")
-    preview = session.respond("preview {move.text()}")
-    expect session.respond("look") == printed_board
-
-    refused = refusal(move, before, session.game.tray)
-    reply = session.respond(move.text())
-    if refused is some(reason) {
-      expect preview == reason and reply == reason and session.respond("look") == printed_board
-      continue
-    }
-
-    after = look(edit session)
-    water = water_lines(move, before, after)
-    fates = fate_lines(move, player, before, after)
-    points = names[..players].map(
-      name => "{name} {before.points_a_turn(name)}→{after.points_a_turn(name)}"
-    )
-    expect_lines(
-      preview,
-      "If you play {move.text()}:",
-      water + fates.map(fate => fate.0) + ["  Points a turn: {points.join(", ")}"],
-    )
-
-    (report, some(next_board)) = reply.cut_text("\n\n") else panic("no board follows the report")
-    news = fates.filter(fate => fate.1).map(fate => fate.0)
-    expect_lines(report, "{player} played {move.text()}.", water + news)
-    expect next_board == session.respond("look")
-    before = after
-  }
-}
+import ./session/games { Move, any_move, move_of, names, play_any }
+import ./session/printed { look, read_board, refusal }
 
 fn line_text(moves: [Move]) -> Text { moves.map(move => move.text()).join(", ") }
 

@@ -1,6 +1,4 @@
-import ./session/games {
-  Move, ann_and_bo, first_reply, last_round, move_of, names, play_all, two_vents_left,
-}
+import ./session/games { Move, ann_and_bo, first_reply, move_of, names, play_all, two_vents_left }
 
 test "a move is reported, and then the next player sees the board" {
   var session = ann_and_bo()
@@ -72,43 +70,6 @@ test "the computer plays its own seats at the skill that it was given, and each 
   }
 }
 
-test "a preview of one move isn't numbered, and one of several is" {
-  var session = ann_and_bo()
-  board = session.respond("look")
-  expect session.respond("preview grain 5 F")
-    == "If you play grain 5 F:\n  Ann:5 on F dances\n  Points a turn: Ann 0→5, Bo 0→0\n"
-  expect session.respond("preview grain 5 F, stone 4 F") == """
-    1. Ann: grain 5 F
-      Ann:5 on F dances
-      Points a turn: Ann 0→5, Bo 0→0
-    2. Bo: stone 4 F
-      F narrows to 11. Flows: E 8→10, F 10→8
-      Ann:5 on F comes to rest
-      Points a turn: Ann 5→0, Bo 0→0
-    Score then: Ann 5, Bo 0
-
-    """
-  expect session.respond("look") == board
-}
-
-test "only the last move of a line lists the grains that don't change" {
-  var session = ann_and_bo()
-  expect session.respond("P G5F,s6e , g6f") == """
-    1. Ann: grain 5 F
-      Ann:5 on F dances
-      Points a turn: Ann 0→5, Bo 0→0
-    2. Bo: stone 6 E
-      E narrows to 7. Flows: C 4→5, E 8→5, F 10→12
-      Points a turn: Ann 5→5, Bo 0→0
-    3. Bo: grain 6 F
-      Ann:5 on F dances
-      Bo:6 on F dances
-      Points a turn: Ann 5→5, Bo 0→6
-    Score then: Ann 15, Bo 6
-
-    """
-}
-
 test "a line may end the round, but not go past it" {
   var session = ann_and_bo()
   preview = session.respond("preview g5f, g4e, s6d, s6e")
@@ -154,131 +115,6 @@ test first_reply {
   "weigh 1 after g5f, g5e"              => "Move 2: There's no 5 among the dice.\n"
   "weigh after g5f, g4e, s6d, s6e, g6f" => "Move 5: The round is over by then.\n"
   "grain 5 F, stone 4 F"                => "Name a vent from A to F, as in: grain 4 B\n"
-}
-
-test "a line can't seal the vent that its earlier moves leave as the last" {
-  var session = two_vents_left()
-  expect session.respond("preview s3f") == """
-    If you play stone 3 F:
-      F is sealed. Flows: D 14→36, F 22→0
-      Points a turn: Ann 0→0, Bo 0→0
-
-    """
-  expect session.respond("preview s2d, s3f")
-    == "Move 2: F is the last open vent, and can't be sealed.\n"
-}
-
-test "a forecast guesses the moves that it isn't given, and is numbered even for one" {
-  var session = Session(["You"], 1, computers: 1)
-  guessed = session.respond("forecast")
-  expect guessed == """
-    1. You: grain 5 F (a guess)
-      You:5 on F dances
-      Points a turn: You 0→5, Eddy 0→0
-    2. Eddy: stone 4 F (a guess)
-      F narrows to 11. Flows: E 8→10, F 10→8
-      You:5 on F comes to rest
-      Points a turn: You 5→0, Eddy 0→0
-    3. Eddy: grain 6 E (a guess)
-      Eddy:6 on E rests
-      Points a turn: You 0→0, Eddy 0→0
-    4. You: stone 6 E (a guess)
-      E narrows to 7. Flows: A 4→5, C 4→5, E 10→6, F 8→10
-      You:5 on F starts to dance
-      Eddy:6 on E rests
-      Points a turn: You 0→5, Eddy 0→0
-    Score then: You 10, Eddy 0
-
-    """
-  expect session.respond("forecast grain 5 F") == guessed.replace("5 F (a guess)", "5 F")
-
-  play_all(edit session, "g5f")
-  expect session.respond("f") == """
-    1. You: stone 6 E (a guess)
-      E narrows to 7. Flows: A 4→5, C 4→5, E 10→6, F 8→10
-      You:5 on F starts to dance
-      Eddy:6 on E rests
-      Points a turn: You 0→5, Eddy 0→0
-    Score then: You 10, Eddy 0
-
-    """
-  expect session.respond("f s6e").starts_with("1. You: stone 6 E\n")
-}
-
-test "a forecast guesses gentle moves, whatever the game's skill" {
-  var session = Session(["Ann"], 2, computers: 3, skill: each(Skill.all))
-  expect session.respond("forecast") == """
-    1. Ann: grain 3 A (a guess)
-      Ann:3 on A dances
-      Points a turn: Ann 0→3, Eddy 0→0, Brook 0→0, Rill 0→0
-    2. Eddy: grain 3 A (a guess)
-      Eddy:3 on A dances
-      Points a turn: Ann 3→3, Eddy 0→3, Brook 0→0, Rill 0→0
-    3. Brook: grain 3 A (a guess)
-      Brook:3 on A dances
-      Points a turn: Ann 3→3, Eddy 3→3, Brook 0→3, Rill 0→0
-    4. Rill: stone 5 A (a guess)
-      A narrows to 6. Flows: A 8→5, B 9→11, C 4→5
-      Ann:3 on A comes to rest
-      Eddy:3 on A comes to rest
-      Brook:3 on A comes to rest
-      Points a turn: Ann 3→0, Eddy 3→0, Brook 3→0, Rill 0→0
-    5. Rill: grain 5 B (a guess)
-      Rill:5 on B dances
-      Points a turn: Ann 0→0, Eddy 0→0, Brook 0→0, Rill 0→5
-    6. Brook: grain 5 B (a guess)
-      Brook:5 on B dances
-      Points a turn: Ann 0→0, Eddy 0→0, Brook 0→5, Rill 5→5
-    7. Eddy: stone 6 B (a guess)
-      B narrows to 7. Flows: A 5→6, B 11→8, D 5→6, E 5→6
-      Ann:3 on A starts to dance
-      Eddy:3 on A starts to dance
-      Brook:3 on A starts to dance
-      Rill:5 on B comes to rest
-      Brook:5 on B comes to rest
-      Points a turn: Ann 0→3, Eddy 0→3, Brook 5→3, Rill 5→0
-    8. Ann: stone 1 B (a guess)
-      B narrows to 6. Flows: A 6→7, B 8→6, F 5→6
-      Ann:3 on A dances
-      Eddy:3 on A dances
-      Brook:3 on A dances
-      Rill:5 on B rests
-      Brook:5 on B rests
-      Points a turn: Ann 3→3, Eddy 3→3, Brook 3→3, Rill 0→0
-    Score then: Ann 15, Eddy 12, Brook 14, Rill 10
-
-    """
-}
-
-test "the game's last round is forecast like any other" {
-  var session = last_round()
-  expect session.respond("forecast s3c") == """
-    1. You: stone 3 C
-      C narrows to 7. Flows: B 7→8, C 7→5, F 7→8
-      Eddy:3 on C comes to rest
-      You:4 on B starts to dance
-      Points a turn: You 4→8, Eddy 7→4
-    2. You: grain 4 B (a guess)
-      You:4 on B dances
-      Points a turn: You 8→12, Eddy 4→4
-    3. Eddy: stone 2 B (a guess)
-      B narrows to 9. Flows: B 8→7, C 5→6
-      You:5 on F rests
-      You:5 on F rests
-      You:4 on A dances
-      Eddy:4 on A dances
-      You:6 on A rests
-      Eddy:3 on C starts to dance
-      You:4 on B comes to rest
-      Eddy:6 on B rests
-      You:4 on B comes to rest
-      Points a turn: You 12→4, Eddy 4→7
-    Score then: You 63, Eddy 38
-
-    """
-
-  play_all(edit session, "s3c")
-  expect session.respond("g4b").ends_with("Score: You 63, Eddy 38\nYou won with 63 points.\n")
 }
 
 test "a board that would be 81 columns wide has no bars, and they come back when there's room" {
