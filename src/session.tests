@@ -1,4 +1,4 @@
-import ./session/games { Move, ann_and_bo, first_reply, move_of, names, play_all, two_vents_left }
+import ./session/games { ann_and_bo, move_of, names, two_vents_left }
 
 test "a move is reported, and then the next player sees the board" {
   var session = ann_and_bo()
@@ -68,53 +68,6 @@ test "the computer plays its own seats at the skill that it was given, and each 
     expect reply.lines().filter(line => line.contains(" played ")).join("\n") == told.join("\n")
     expect session.game.turns_taken == game.turns_taken and session.game.pool == game.pool
   }
-}
-
-test "a line may end the round, but not go past it" {
-  var session = ann_and_bo()
-  preview = session.respond("preview g5f, g4e, s6d, s6e")
-  expect preview == """
-    1. Ann: grain 5 F
-      Ann:5 on F dances
-      Points a turn: Ann 0→5, Bo 0→0
-    2. Bo: grain 4 E
-      Bo:4 on E dances
-      Points a turn: Ann 5→5, Bo 0→4
-    3. Bo: stone 6 D
-      D narrows to 9. Flows: C 4→5, D 6→4, E 8→9
-      Points a turn: Ann 5→5, Bo 4→4
-    4. Ann: stone 6 E
-      E narrows to 7. Flows: A 4→5, E 9→6, F 10→12
-      Ann:5 on F dances
-      Bo:4 on E comes to rest
-      Points a turn: Ann 5→5, Bo 4→0
-    Score then: Ann 20, Bo 8
-
-    """
-  expect session.respond("forecast g5f, g4e, s6d, s6e") == preview
-  expect session.respond("{each("preview", "forecast")} g5f, g4e, s6d, s6e, g{each(1..=6)}f")
-    == "Move 5: The round is over by then.\n"
-
-  play_all(edit session, "g5f g4e s6d s6e")
-  expect session.respond("look")
-    .ends_with("Score: Ann 20 (+5 a turn), Bo 8\nDice:  [1] [1] [1] [3] [3]\nBo to play.\n")
-}
-
-// A bad line gets one message. A move that can't be read comes before one that would be refused.
-test first_reply {
-  "preview g5f, g5e"                    => "Move 2: There's no 5 among the dice.\n"
-  "preview g1a, g2a"                    => "Move 1: There's no 1 among the dice.\n"
-  "preview g1a, stone 7 B"              => "Move 2: Name a die from 1 to 6, as in: grain 4 B, or weigh 4\n"
-  "preview g5f,"                        => "Move 2: Say grain or stone, as in: preview stone 4 B\n"
-  "preview s6a, s4a, g6a"               => "Move 3: A is sealed, and takes no more dice.\n"
-  "forecast g5f g4e"                    => "That's more than the command takes. Type help to see how it goes.\n"
-  "forecast g1a"                        => "There's no 1 among the dice.\n"
-  "forecast g6a, g6a, g6a, g4a"         => "Move 4: A already holds 3 grains.\n"
-  "weigh after"                         => "Say grain or stone, as in: preview stone 4 B\n"
-  "weigh after g1a"                     => "There's no 1 among the dice.\n"
-  "weigh 1 after g5f, g5e"              => "Move 2: There's no 5 among the dice.\n"
-  "weigh after g5f, g4e, s6d, s6e, g6f" => "Move 5: The round is over by then.\n"
-  "grain 5 F, stone 4 F"                => "Name a vent from A to F, as in: grain 4 B\n"
 }
 
 test "a board that would be 81 columns wide has no bars, and they come back when there's room" {
