@@ -13,17 +13,18 @@ pub data Choice {
   placement: Placement,
   outcome: Outcome,
   own_gain: Int,
-  rival_gain: Int,  // All of the other players' together.
-  lead: Int,        // The change in the player's `lead`.
-  loss: Int,        // The weight of the player's grains that wash away.
-  hope: Int,        // The weight of the player's resting grains that a small change would lift.
+  rival_gain: Int,    // All of the other players' together.
+  rival_rise: Int,    // The same, leaving out any rival who loses.
+  lead_gain: Int,     // The change in the player's `lead`.
+  lost: List<Grain>,  // The player's grains that wash away.
+  hope: Int,          // The weight of the player's resting grains that a small change would lift.
 }
 
 pub spec fn Choice.is_weighed_fairly(self, before: Pool, players: Int, seat: Int) -> Bool {
   after = @outcome.pool
   @own_gain == after.dancing_weight(seat) - before.dancing_weight(seat)
     and @rival_gain == rivals_weight(after, players, seat) - rivals_weight(before, players, seat)
-    and @lead == @own_gain * (players - 1) - @rival_gain
+    and @lead_gain == @own_gain * (players - 1) - @rival_gain
 }
 
 pub spec fn rivals_weight(pool: Pool, players: Int, seat: Int) -> Int {
@@ -50,41 +51,78 @@ pub fn choices(
       and pool.allows(choice.placement)
       and choice.outcome == pool.outcome(seat, choice.placement)
       and choice.is_weighed_fairly(pool, players, seat)
+      and choice.lost == lost_grains(choice.outcome, seat)
   }
 
+  before = incomes(pool)
   var found = List<Choice>()
   for vent in 0..vent_count {
     placement = Placement { role, pips, vent }
     outcome = pool.outcome(seat, placement) catch _ { continue }
-    own_gain = outcome.pool.income(seat) - pool.income(seat)
-    rival_gain = rival_income(outcome.pool, players, seat) - rival_income(pool, players, seat)
-    found.push(Choice {
-      placement,
-      outcome,
-      own_gain,
-      rival_gain,
-      lead: lead(outcome.pool, players, seat) - lead(pool, players, seat),
-      loss: loss(outcome, seat),
-      hope: hope(outcome.pool, seat),
-    })
+    found.push(weighed(placement, outcome, before, players, seat))
   }
 
   found
 }
 
+// `before` has each seat's points a turn until this placement is made.
+fn weighed(
+  placement: Placement,
+  take outcome: Outcome,
+  before: [Int; max_players],
+  players: PlayerCount,
+  seat: Seat,
+) -> Choice {
+  own_gain = outcome.pool.income(seat) - before[seat]
+  var rival_gain = 0, rival_rise = 0
+  for rival in 0..players {
+    if rival == seat { continue }
+    gain = outcome.pool.income(rival) - before[rival]
+    rival_gain += gain
+    rival_rise += max(gain, 0)
+  }
+
+  Choice {
+    placement,
+    own_gain,
+    rival_gain,
+    rival_rise,
+    lead_gain: margin(own_gain, rival_gain, players),
+    lost: lost_grains(outcome, seat),
+    hope: hope(outcome.pool, seat),
+    outcome,
+  }
+}
+
+// The points a turn by seat, with a place for every Seat, even one that this table leaves empty.
+fn incomes(pool: Pool) -> [Int; max_players] {
+  claim every seat in 0..max_players { result[seat] == pool.dancing_weight(seat) }
+
+  var points = [0; max_players]
+  for seat in 0..max_players { points[seat] = pool.income(seat) }
+  points
+}
+
 // Sorts the choices, with the best first.
 pub fn ranked(take unsorted: List<Choice>) -> List<Choice> {
   claim is_permutation(result, old unsorted)
-  claim every choice in result { choice.lead <= result[0].lead }
+  claim every choice in result { choice.lead_gain <= result[0].lead_gain }
 
-  unsorted.sort_by(choice => (-choice.lead, choice.loss, -choice.hope))
+  unsorted.sort_by(choice => (-choice.lead_gain, choice.lost_weight(), -choice.hope))
   unsorted
 }
 
-// How many more points a turn the player scores than the average rival, times the number of rivals.
+fn Choice.lost_weight(self) -> Int { @lost.sum(grain => grain.weight) }
+
+// The player's margin in points a turn, in this pool.
 pub fn lead(pool: Pool, players: PlayerCount, seat: Seat) -> Int {
-  pool.income(seat) * (players - 1) - rival_income(pool, players, seat)
+  claim result == pool.dancing_weight(seat) * (players - 1) - rivals_weight(pool, players, seat)
+
+  margin(pool.income(seat), rival_income(pool, players, seat), players)
 }
+
+// How far the player's points are above the average rival's, times the number of rivals.
+fn margin(own: Int, rivals: Int, players: PlayerCount) -> Int { own * (players - 1) - rivals }
 
 fn rival_income(pool: Pool, players: PlayerCount, seat: Seat) -> Int {
   claim result == rivals_weight(pool, players, seat)
@@ -97,25 +135,11 @@ fn rival_income(pool: Pool, players: PlayerCount, seat: Seat) -> Int {
   total
 }
 
-// The points a turn that rivals gain between two pools, leaving out any rival who loses.
-pub fn rival_rise(before: Pool, after: Pool, seat: Seat) -> Int {
-  var total = 0
-  for rival in 0..max_players {
-    if rival != seat { total += max(after.income(rival) - before.income(rival), 0) }
-  }
-
-  total
-}
-
 // The player's own grains that wash away, in the order of their fates.
 pub fn lost_grains(outcome: Outcome, seat: Seat) -> List<Grain> {
   outcome.fates
     .filter(fate => fate.grain.owner == seat and fate.after == :washes_away)
     .map(fate => fate.grain)
-}
-
-fn loss(outcome: Outcome, seat: Seat) -> Int {
-  lost_grains(outcome, seat).sum(grain => grain.weight)
 }
 
 fn hope(pool: Pool, seat: Seat) -> Int {

@@ -3,11 +3,11 @@ import ./samples { busy_pool, grain, stone, three_pairs }
 test "a stone is weighed by what it does for me and against my rivals" {
   best = ranked(choices(busy_pool(), 2, 1, :stone, 6))[0]
   expect best.placement == stone(6, 0)
-  expect (best.own_gain, best.rival_gain, best.lead) == (4, -4, 8)
+  expect (best.own_gain, best.rival_gain, best.lead_gain) == (4, -4, 8)
 }
 
 test "with more rivals, my own points count for more" {
-  expect choices(busy_pool(), 4, 1, :stone, 6)[0].lead == 3 * 4 + 4
+  expect choices(busy_pool(), 4, 1, :stone, 6)[0].lead_gain == 3 * 4 + 4
 }
 
 test "the third and fourth players' grains count, as mine or as a rival's" {

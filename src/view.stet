@@ -3,7 +3,7 @@ import unicode
 import ./advice { Choice }
 import ./game { Game, PastMove, round_count }
 import ./lookahead { Lookahead, RefusedMove }
-import ./pool { Fate, Grain, Motion, Outcome, Pips, Placement, Pool, Refusal, Role, Seat, motion }
+import ./pool { Fate, Grain, Motion, Outcome, Pips, Placement, Pool, Refusal, Role, motion }
 import ./spring { Channel, Vent }
 
 // The pipes are padded to this many columns, which is enough for three forks.
@@ -247,7 +247,7 @@ pub fn dice_advice(game: Game, names: [Text], player: Str) -> Text {
     cells = Role.all.map(role => {
       ranked = advice.ranked(current_choices(game, role, pips))
       best = ranked.first() else return "-"
-      "{vent_letter(best.placement.vent)}: {worth_text(best, game.pool, game.current_seat(), names, player)}"
+      "{vent_letter(best.placement.vent)}: {worth_text(best, names, player)}"
     })
 
     rows.push(["[{pips}]"] + cells)
@@ -263,7 +263,7 @@ pub fn vent_advice(game: Game, pips: Pips, names: [Text], player: Str) -> Text {
   for vent in 0..spring.vent_count {
     cells = by_role.map(choices => {
       choice = choices.first_where(each => each.placement.vent == vent) else return "-"
-      worth_text(choice, game.pool, game.current_seat(), names, player)
+      worth_text(choice, names, player)
     })
 
     rows.push(["{vent_letter(vent)}"] + cells)
@@ -277,6 +277,7 @@ fn current_choices(game: Game, role: Role, pips: Pips) -> List<Choice> {
   claim every choice in result {
     choice.outcome == game.pool.outcome(game.current_seat(), choice.placement)
       and choice.is_weighed_fairly(game.pool, game.player_count, game.current_seat())
+      and choice.lost == advice.lost_grains(choice.outcome, game.current_seat())
   }
 
   advice.choices(game.pool, game.player_count, game.current_seat(), role, pips)
@@ -286,7 +287,7 @@ fn advice_table(rows: [List<Text>]) -> Text {
   "The change in points a turn, until someone moves the water again:\n{unicode.format_table(rows, [])}"
 }
 
-fn worth_text(choice: Choice, before: Pool, seat: Seat, names: [Text], player: Str) -> Text {
+fn worth_text(choice: Choice, names: [Text], player: Str) -> Text {
   placed = choice.outcome.fates.first_where(fate => fate.before is none)
   if placed is some(fate) and fate.after != :dances { return fate_verb(none, fate.after) }
 
@@ -294,14 +295,12 @@ fn worth_text(choice: Choice, before: Pool, seat: Seat, names: [Text], player: S
   if choice.own_gain != 0 { parts.push("{player} {signed(choice.own_gain)}") }
   if choice.rival_gain != 0 {
     parts.push("rivals {signed(choice.rival_gain)}")
-  } else {
+  } else if choice.rival_rise > 0 {
     // What some rivals gain, the others lose.
-    moved = advice.rival_rise(before, choice.outcome.pool, seat)
-    if moved > 0 { parts.push("rivals +{moved} -{moved}") }
+    parts.push("rivals +{choice.rival_rise} -{choice.rival_rise}")
   }
 
-  lost = advice.lost_grains(choice.outcome, seat)
-  if not lost.is_empty() { parts.push("washes away {grain_labels(lost, names)}") }
+  if not choice.lost.is_empty() { parts.push("washes away {grain_labels(choice.lost, names)}") }
 
   if parts.is_empty() { "no change" } else { parts.join(", ") }
 }
