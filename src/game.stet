@@ -29,8 +29,8 @@ pub type Game {
     if seat < @player_count { @scores[seat] >= 0 } else { @scores[seat] == 0 }
   }
 
-// A move that was made, and the game as it was until then.
-pub data PastMove { before: Game, placement: Placement }
+// A move that was made, with the game as it was until then, and what the move did.
+pub data Turn { before: Game, placement: Placement, outcome: Outcome }
 
 // Everyone starts the same number of rounds.
 pub fn round_count(players: PlayerCount) -> Int {
@@ -181,6 +181,13 @@ pub fn Game.play(edit self, placement: Placement) -> Outcome {
   }
 
   outcome
+}
+
+// Plays the move, and returns a record of it, which can be told of or taken back.
+pub fn Game.take_turn(edit self, placement: Placement) -> Turn {
+  before = self
+  outcome = @play(placement)
+  Turn { before, placement, outcome }
 }
 
 fn with_income(scores: [Int; max_players], pool: Pool) -> [Int; max_players] {

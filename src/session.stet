@@ -2,7 +2,7 @@
 import unicode
 import ./command { Command, Mistake, MistakenMove }
 import ./computer { Skill }
-import ./game { Game, PastMove }
+import ./game { Game, Turn }
 import ./guide
 import ./pool { Placement }
 import ./question
@@ -15,7 +15,7 @@ const computer_names: List<Text> = ["Eddy", "Brook", "Rill", "Beck"]
 
 pub type Session {
   pub readonly game: Game,
-  history: List<PastMove> = [],  // The moves that led to the game as it stands, in order.
+  history: List<Turn> = [],  // The moves that led to the game as it stands, in order.
   names: List<Text>,
   people: Size,  // People have the first seats, and the computer plays the rest.
   skill: Skill,
@@ -175,10 +175,9 @@ fn Session.obey(edit self, typed: Command) -> Text {
 
 fn Session.play(edit self, placement: Placement) -> Text {
   player = @names[@game.current_seat()]
-  before = @game
-  outcome = @game.play(placement)
-  report = view.move_report(player, placement, before.pool, outcome, @names)
-  @history.push(PastMove { before, placement })
+  turn = @game.take_turn(placement)
+  report = view.move_report(player, placement, turn.before.pool, turn.outcome, @names)
+  @history.push(turn)
   report
 }
 

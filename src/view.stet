@@ -1,7 +1,7 @@
 // Turns the game into lines of text. `names` has the players' names, in order of their seats.
 import unicode
 import ./advice { Choice }
-import ./game { Game, PastMove, round_count }
+import ./game { Game, Turn, round_count }
 import ./lookahead { Lookahead, RefusedMove }
 import ./pool { Fate, Grain, Motion, Outcome, Pips, Placement, Pool, Refusal, Role, motion }
 import ./spring { Channel, Vent }
@@ -118,13 +118,14 @@ pub fn move_report(
 }
 
 // Lists the moves that were taken back, latest first.
-pub fn undo_report(moves: [PastMove], names: [Text]) -> Text {
+pub fn undo_report(turns: [Turn], names: [Text]) -> Text {
   var report = "Taken back:\n"
-  for move in reverse moves {
-    report += "  {names[move.before.current_seat()]}: {placement_text(move.placement)}\n"
-  }
-
+  for turn in reverse turns { report += "  {turn_text(turn, names)}\n" }
   report
+}
+
+fn turn_text(turn: Turn, names: [Text]) -> Text {
+  "{names[turn.before.current_seat()]}: {placement_text(turn.placement)}"
 }
 
 // Tells what a move would do to the water, to every grain and to everyone's points.
@@ -139,8 +140,8 @@ pub fn turns_report(ahead: Lookahead, names: [Text]) -> Text {
   var report = ""
   for at, turn in ahead.turns {
     detail: Detail = if at == ahead.turns.size - 1 { :everything } else { :changes_and_points }
-    note = if turn.is_guess { " (a guess)" } else { "" }
-    report += "{at + 1}. {names[turn.before.current_seat()]}: {placement_text(turn.placement)}{note}\n"
+    note = if ahead.is_guess(at) { " (a guess)" } else { "" }
+    report += "{at + 1}. {turn_text(turn, names)}{note}\n"
       + account(turn.placement, turn.before.pool, turn.outcome, detail, names)
   }
 

@@ -8,7 +8,7 @@ spec fn Session.has_move_to_undo(self) -> Bool {
 }
 
 // Whether the history begins with these moves, and all the rest are the computer's.
-spec fn Session.adds_computer_moves_to(self, earlier: [PastMove]) -> Bool {
+spec fn Session.adds_computer_moves_to(self, earlier: [Turn]) -> Bool {
   @history.size >= earlier.size and every at, move in @history {
     if at < earlier.size {
       identical(move, earlier[at])
