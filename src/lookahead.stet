@@ -10,8 +10,8 @@ pub data RefusedMove { at: Size, move_count: Size, placement: Placement, refusal
 
 pub type Lookahead {
   pub readonly turns: List<Turn> = [],
-  given_count: Size = 0,  // The turns after this many are guesses.
-  game: Game,             // As those turns leave it. If they end the round, its dice are made up.
+  given_count: Size = 0,  // The first turns are the moves that were given. The rest are guesses.
+  game: Game,             // As the turns leave it. If they end the round, its dice are made up.
   round: Int,
 }
   // Each turn is a legal one of this round, and the next carries on from it.
@@ -22,6 +22,7 @@ pub type Lookahead {
       and identical(@game_at(at + 1), played(turn.before, turn.placement))
   }
 
+  // Every move that was given has its turn.
   claim @given_count <= @turns.size
 
 // Takes the coming turns with these moves. Fails with the first RefusedMove.

@@ -107,60 +107,21 @@ pub fn Session.respond(edit self, line: Str) -> Text {
 }
 
 fn Session.obey(edit self, typed: Command) -> Text {
-  // Nothing but a legal move or an undo changes the game.
-  claim identical(@game, old @game)
-    or typed == :undo
-    or (typed is :place(placement) and (old @game).allows(placement))
-
-  // The first move is the one that was typed. Each one after it carries on from the last, is for
-  // one of the computer's seats, and is the one that the computer chooses at its skill. Looking
-  // ahead also makes moves, but the claim above shows that they're only made on a copy.
-  claim before Game.play(game, placement) {
-    typed is :ask(_)
-      or if Game.play never called {
-        identical(game, old @game) and typed == :place(placement)
-      } else {
-        last Game.play(previous) returned _
-          and identical(game, previous)
-          and game.current_seat() >= old @people
-          and placement == computer.choose(game, old @skill)
-      }
-  }
-
-  // The game is left just as those moves left it.
-  claim if typed is not :ask(_) and Game.play returned _ {
-    last Game.play(after) returned _ and identical(@game, after)
-  } else {
-    typed == :undo or identical(@game, old @game)
-  }
-
-  // A legal move is remembered along with the computer's replies. An undo takes them back exactly
-  // when a person has moved in this round, and leaves a person to play. Nothing else changes what's
-  // remembered.
+  // All that each command may change.
   claim match typed {
-    :place(placement) if (old @game).allows(placement) => @has_moved_on_from(old self)
-    :undo if (old self).has_move_to_undo() =>
-      (old self).has_moved_on_from(self) and not @game.is_over() and @game.current_seat() < @people
-    :undo => identical(self, old self)
-    else => identical(@history, old @history)
+    :place(placement) if (old @game).allows(placement) =>
+      last Session.make_move(after, placement) returned _ and identical(self, after)
+    :undo if (old self).has_move_to_undo() => @is_one_undo_behind(old self)
+    :quit => identical(self, Session { ..old self, has_quit: true })
+    else => identical(self, old self)
   }
 
-  // A legal move is never turned down, and only `quit` ends a game early.
-  claim if typed is :place(placement) and (old @game).allows(placement) {
-    @game.turns_taken > old @game.turns_taken
-  }
-
-  claim @has_quit == (old @has_quit or typed == :quit)
-
-  // A question is about the game as it stands, and gets nothing but its answer.
+  // A move starts from the session as it stands, and a question gets nothing but its answer.
+  claim before Session.make_move(session, _) { identical(session, old self) }
   claim if typed is :ask(asked) { result == question.answer(@game, asked, @names) }
 
   match typed {
-    :place(placement) => {
-      report = @play(placement) catch refusal { return view.refusal_text(refusal, placement) }
-      replies = @play_computers()
-      "{report}{replies}\n{@situation()}"
-    }
+    :place(placement) => @make_move(placement)
     :ask(asked) => question.answer(@game, asked, @names)
     :undo => @undo()
     :look => @situation()
@@ -171,6 +132,38 @@ fn Session.obey(edit self, typed: Command) -> Text {
       ""
     }
   }
+}
+
+// Makes a person's move and the computer's replies, or says why the move is refused.
+fn Session.make_move(edit self, typed: Placement) -> Text {
+  // The first move is the one that was typed. Each one after it carries on from the last, is for
+  // one of the computer's seats, and is the one that the computer chooses at its skill.
+  claim before Game.play(game, placement) {
+    if Game.play never called {
+      identical(game, old @game) and placement == typed
+    } else {
+      last Game.play(previous) returned _
+        and identical(game, previous)
+        and game.current_seat() >= old @people
+        and placement == computer.choose(game, old @skill)
+    }
+  }
+
+  // A legal move is never turned down. The game is left just as those moves left it, and they're
+  // all remembered. A refused move changes nothing.
+  claim if (old @game).allows(typed) {
+    last Game.play(after) returned _
+      and identical(@game, after)
+      and @game.turns_taken > old @game.turns_taken
+      and @has_moved_on_from(old self)
+      and @has_quit == old @has_quit
+  } else {
+    identical(self, old self)
+  }
+
+  report = @play(typed) catch refusal { return view.refusal_text(refusal, typed) }
+  replies = @play_computers()
+  "{report}{replies}\n{@situation()}"
 }
 
 fn Session.play(edit self, placement: Placement) -> Text {

@@ -32,6 +32,15 @@ spec fn Session.has_moved_on_from(self, earlier: Session) -> Bool {
   }
 }
 
+// Whether this is the later session without the last move that a person made, or the computer's
+// replies to it. A person is then to play.
+spec fn Session.is_one_undo_behind(self, later: Session) -> Bool {
+  later.has_moved_on_from(self)
+    and not @game.is_over()
+    and @game.current_seat() < @people
+    and @has_quit == later.has_quit
+}
+
 // Makes a move, and then an undo. If the round is still the same, the whole session is just as it
 // was before the move, with its later dice and the moves that further undos would take back.
 // Otherwise the undo changes nothing. Nothing calls this. It's code, and not a lemma, because a
