@@ -2,8 +2,9 @@
 import cli
 import io
 import ./computer { Skill }
+import ./names { Name, are_distinct }
 import ./pool { max_players }
-import ./session { Session, is_blank_name, name_key }
+import ./session { Session }
 
 // A dice game for two to four players. With no arguments, you play against the computer. Type
 // rules in the game to learn it.
@@ -15,17 +16,12 @@ data Options {
 }
   where 2 <= people(names).size + computer_count(names, computers) <= max_players,
     "a game has two to four players",
-    Set.of(names.map(name => name_key(name))).size == names.size, "two players have the same name"
+    are_distinct(names), "two players have the same name"
 
 type Computers = Int where 0 <= it < max_players
-type Name = Text where is_name(it), "can't be blank or have control characters"
 
 Options is cli.Cli {
   names as "NAME", computers as "-c --computers", skill as "--skill"
-}
-
-fn is_name(text: Str) -> Bool {
-  not is_blank_name(text) and not text.chars.any(char => char.is_unsafe_to_print())
 }
 
 fn people(names: [Text]) -> List<Text> {

@@ -1,17 +1,14 @@
 // A game as a conversation: each line that's typed gets some lines in reply.
-import unicode
 import ./command { Command, Mistake, MistakenMove }
 import ./computer { Skill }
 import ./game { Game, Turn }
 import ./guide
+import ./names { free_computer_names }
 import ./pool { Placement }
 import ./question
 import ./view
 
 part proofs/session
-
-// There are enough of these for a full table, even if people have taken some of them.
-const computer_names: List<Text> = ["Eddy", "Brook", "Rill", "Beck"]
 
 pub type Session {
   pub readonly game: Game,
@@ -43,26 +40,6 @@ pub type Session {
 
 spec fn Session.awaits_person(self) -> Bool { @game.is_over() or @game.current_seat() < @people }
 
-// Names with the same key can't be told apart on the board.
-pub fn name_key(name: Str) -> Text { unicode.name_key(as_seen(name)) }
-
-// This can't go by the key, since folding the case turns one combining mark into a letter.
-pub fn is_blank_name(name: Str) -> Bool {
-  as_seen(name).chars.all(char => {
-    char.is_space() or unicode.category(char) is :nonspacing_mark | :spacing_mark | :enclosing_mark
-  })
-}
-
-// The name without its invisible characters, and with a space for each braille blank.
-fn as_seen(name: Str) -> Text {
-  var visible = ""
-  for char in name.chars {
-    if not unicode.is_default_ignorable(char) { visible.push_char(char) }
-  }
-
-  visible.replace("\u{2800}", " ")
-}
-
 pub fn Session.new(
   people: [Text],
   seed: Int,
@@ -74,10 +51,8 @@ pub fn Session.new(
   claim result.game.player_count == people.size + computers and result.skill == skill
   claim result.awaits_person() and not result.is_finished()
 
-  taken = people.map(name => name_key(name))
-  free = computer_names.filter(name => not taken.has(name_key(name)))
-  names = people + free[..computers]
-  Session { game: Game(names.size, seed), names, people: people.size, skill }
+  seated = people + free_computer_names(people)[..computers]
+  Session { game: Game(seated.size, seed), names: seated, people: people.size, skill }
 }
 
 pub fn Session.is_finished(self) -> Bool { @has_quit or @game.is_over() }

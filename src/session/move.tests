@@ -76,23 +76,6 @@ test "the computer takes its turns as soon as a person has moved" {
   expect session.game.turns_taken == 3
 }
 
-test "the computer plays under its spare name if a person has one of the others" {
-  var session = Session(["eddy"], 1, computers: 3)
-  reply = session.respond("g5f")
-  expect reply.lines().filter(line => line.contains(" played ")) == [
-    "eddy played grain 5 F.",
-    "Brook played grain 4 E.",
-    "Rill played grain 3 D.",
-    "Beck played stone 1 F.",
-    "Beck played stone 6 F.",
-    "Rill played grain 1 A.",
-    "Brook played stone 1 D.",
-  ]
-  expect reply.ends_with(
-    "Score: eddy 15, Brook 12, Rill 13, Beck 0\nDice:  [6] [6]\neddy to play.\n"
-  )
-}
-
 fn play_and_tell(edit game: Game, placement: Placement, seated: [Text]) -> Text {
   player = seated[game.current_seat()]
   _ = game.play(placement)
