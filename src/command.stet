@@ -14,8 +14,8 @@ pub table Mistake | message: Str {
   short_quit      | "To leave the game, type quit in full. A game isn't saved."
 }
 
-// A mistake in one of several moves. `at` is that move's position, from 0.
-pub data MistakenMove { at: Size, mistake: Mistake }
+// `at` is the move's position, from 0, in a line of `move_count` moves.
+pub data MistakenMove { at: Size, move_count: Size, mistake: Mistake }
 
 // Case doesn't matter, and an empty line shows the board again. Fails with a Mistake or a
 // MistakenMove.
@@ -33,17 +33,20 @@ pub fn parse(line: Str) -> Command {
 
   if first is "weigh" | "w" { return :ask(parse_weigh(words[1..])) }
 
+  // `q` is next to `w` on the keyboard, so it only says how to leave.
+  if words == ["q"] { fail Mistake.short_quit }
+  if first == "q" { fail Mistake.extra_words }
+
   command: Command = match first {
     "undo" | "u" => :undo
     "look" | "l" => :look
     "rules" | "r" => :rules
     "help" | "h" | "?" => :help
-    "quit" | "q" => :quit
+    "quit" => :quit
     else => fail Mistake.unknown_command
   }
 
   if words.size > 1 { fail Mistake.extra_words }
-  if first == "q" { fail Mistake.short_quit }
   command
 }
 
@@ -57,20 +60,32 @@ fn split_words(line: Str) -> List<Text> {
   words
 }
 
-// A comma may be anywhere in a word, so the words are split again for each move.
+// Fails with the first MistakenMove.
 fn parse_moves(words: [Text]) -> List<Placement> {
-  line = words.join(" ")
   var moves = List<Placement>()
-  for part in line.split(',') {
-    placement = parse_placement(split_words(part)) catch mistake {
-      if line.has(',') { fail MistakenMove { at: moves.size, mistake } }
-      fail mistake
-    }
-
-    moves.push(placement)
+  for_each_move(words, move_words => moves.push(parse_placement(move_words))) catch mistake {
+    move_count = 1 + words.sum(word => word.count(","))
+    fail MistakenMove { at: moves.size, move_count, mistake }
   }
 
   moves
+}
+
+// Passes on the words of each move in turn. A comma ends a move, and may be anywhere in a word.
+fn for_each_move<E>(words: [Text], handle: fn([Text]) fails E) {
+  var move_words = List<Text>()
+  for word in words {
+    for at, piece in word.split(',') {
+      if at > 0 {
+        handle(move_words)
+        move_words.clear()
+      }
+
+      if not piece.is_empty() { move_words.push(piece) }
+    }
+  }
+
+  handle(move_words)
 }
 
 fn parse_placement(words: [Text]) -> Placement {

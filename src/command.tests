@@ -28,7 +28,12 @@ expect parse(each("quit", " QUIT ")) == :quit
 expect parse(each("q", " Q ")) fails :short_quit
 
 expect parse(each("dance", "4 b", "é")) fails :unknown_command
-expect parse(each("preview", "p 3 c", "weigh after", "w 4 a")) fails :bad_role
+
+expect parse(each("preview", "p 3 c", "weigh after", "w 4 a")) fails MistakenMove {
+  at: 0,
+  move_count: 1,
+  mistake: :bad_role,
+}
 
 expect parse(
   each("grain", "g 0 a", "g 7 a", "g -1 a", "g b 4", "weigh 7", "g 99999999999999999999 a")
@@ -43,16 +48,25 @@ expect parse(
 // The first move that can't be read is the one that's reported.
 expect parse(each("p ,", "f ,", "w a ,", "p ,g5f", "p x, g9f")) fails MistakenMove {
   at: 0,
+  move_count: 2,
   mistake: :bad_role,
 }
 
-expect parse(each("p g5f,", "p g5f,,g4e", "p g5f, ,")) fails MistakenMove {
+expect parse("p g5f,") fails MistakenMove { at: 1, move_count: 2, mistake: :bad_role }
+
+expect parse(each("p g5f,,g4e", "p g5f, ,")) fails MistakenMove {
   at: 1,
+  move_count: 3,
   mistake: :bad_role,
 }
 
-expect parse("p g5,f") fails MistakenMove { at: 0, mistake: :bad_vent }
-expect parse("p g5f, g4e, s6a s6b") fails MistakenMove { at: 2, mistake: :extra_words }
+expect parse("p g5,f") fails MistakenMove { at: 0, move_count: 2, mistake: :bad_vent }
+
+expect parse("p g5f, g4e, s6a s6b") fails MistakenMove {
+  at: 2,
+  move_count: 3,
+  mistake: :extra_words,
+}
 
 // The die to weigh isn't one of the moves.
 expect parse(each("w 7 a g5f, x", "w g5a, g4e")) fails :bad_die

@@ -74,7 +74,7 @@ pub fn Session.respond(edit self, line: Str) -> Text {
   typed = command.parse(line) catch failure {
     return match failure {
       Mistake(mistake) => "{mistake.message}\n"
-      MistakenMove(move) => view.about_move(move.at, "{move.mistake.message}\n")
+      MistakenMove(move) => view.about_move(move.at, move.move_count, "{move.mistake.message}\n")
     }
   }
 

@@ -226,12 +226,13 @@ pub fn refusal_text(refusal: Refusal, placement: Placement) -> Text {
 }
 
 pub fn line_refusal_text(refused: RefusedMove) -> Text {
-  message = refusal_text(refused.refusal, refused.placement)
-  if refused.move_count == 1 { message } else { about_move(refused.at, message) }
+  about_move(refused.at, refused.move_count, refusal_text(refused.refusal, refused.placement))
 }
 
-// Says which of several moves a message is about.
-pub fn about_move(at: Size, message: Str) -> Text { "Move {at + 1}: {message}" }
+// Says which move of a line a message is about, if the line has several.
+pub fn about_move(at: Size, move_count: Size, message: Str) -> Text {
+  if move_count == 1 { message } else { "Move {at + 1}: {message}" }
+}
 
 pub fn no_such_die(pips: Pips) -> Text { "There's no {pips} among the dice.\n" }
 
