@@ -73,6 +73,14 @@ fn weighed(
   players: PlayerCount,
   seat: Seat,
 ) -> Choice {
+  claim result.placement == placement and result.outcome == old outcome
+  claim result.lost == lost_grains(result.outcome, seat)
+  claim every pool: Pool {
+    if every each in 0..max_players { before[each] == pool.dancing_weight(each) } {
+      result.is_weighed_fairly(pool, players, seat)
+    }
+  }
+
   own_gain = outcome.pool.income(seat) - before[seat]
   var rival_gain = 0, rival_rise = 0
   for rival in 0..players {
