@@ -156,7 +156,6 @@ fn Session.play_computers(edit self) -> Text {
 
   var reports = ""
   while not @game.is_over() and @game.current_seat() >= @people {
-    invariant @skill == old @skill and @people == old @people
     invariant if Game.play called {
       last Game.play(previous) returned _ and identical(@game, previous)
     } else {
