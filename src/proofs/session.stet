@@ -54,6 +54,9 @@ pub fn undo_leaves_no_trace(take session: Session, placement: Placement) -> Proo
   spec before = session
   _ = session.obey(:place(placement))
   spec moved = session
+
+  // The history now holds the game that the undo has to bring back.
+  prove identical(moved.history[before.history.size].before, before.game)
   _ = session.obey(:undo)
   proof_only(
     identical(session, if moved.game.round() == before.game.round() { before } else { moved })
